@@ -1,0 +1,88 @@
+// The random digits that a user feeds in, checked as they're read.
+
+pub type Base = Int where it >= 2
+
+pub data Digit { value: Int, base: Base } where 0 <= value < base
+
+// Some digits of one base, in the order in which they'll be used.
+pub type Digits { pub readonly base: Base, pub readonly values: List<Int> }
+  claim every value in @values { 0 <= value < @base }
+
+// A position counts the input's items or characters from 0.
+pub type BadDigits =
+  | base_too_small(Int)
+  | base_needs_alphabet(Int)
+  | repeated_symbol(Char)
+  | bad_digit(Size)
+
+BadDigits is Shown {
+  fn text(self) -> Text {
+    match self {
+      :base_too_small(base) => "a base has to be at least 2, and this one is {base}"
+      :base_needs_alphabet(base) => "base {base} is over 36, so its text needs an alphabet"
+      :repeated_symbol(symbol) => "the alphabet has '{symbol}' twice"
+      :bad_digit(position) => "item {position + 1} of the input isn't one of its possible values"
+    }
+  }
+}
+
+// Takes digits that run from 0 to base - 1.
+pub fn Digits.of(base: Int, values: [Int]) -> Digits fails BadDigits {
+  claim succeeds == (base >= 2 and every value in values { 0 <= value < base })
+  claim if succeeds { result.base == base and result.values == values }
+
+  if base < 2 { fail :base_too_small(base) }
+  if values.find_where(value => not 0 <= value < base) is some(at) { fail :bad_digit(at) }
+  Digits { base, values: copy values }
+}
+
+// Takes the rolls of a die whose faces run from 1 to `sides`. A roll's digit is one less than it.
+pub fn Digits.dice(sides: Int, rolls: [Int]) -> Digits fails BadDigits {
+  claim succeeds == (sides >= 2 and every roll in rolls { 1 <= roll <= sides })
+  claim if succeeds {
+    result.base == sides and result.values == rolls.map(roll => roll - 1)
+  }
+
+  if sides < 2 { fail :base_too_small(sides) }
+  if rolls.find_where(roll => not 1 <= roll <= sides) is some(at) { fail :bad_digit(at) }
+  Digits { base: sides, values: rolls.map(roll => roll - 1) }
+}
+
+// Takes each byte as a digit in base 256.
+pub fn Digits.bytes(bytes: [u8]) -> Digits {
+  Digits { base: 256, values: bytes.map(byte => Int(byte)) }
+}
+
+// Reads text in a base up to 36, with letters of either case after 9. White space is skipped.
+pub fn Digits.parse(base: Int, text: Str) -> Digits fails BadDigits {
+  if base < 2 { fail :base_too_small(base) }
+  if base > 36 { fail :base_needs_alphabet(base) }
+  read_symbols(base, text, symbol => symbol.to_digit(base).map(digit => Int(digit)))
+}
+
+// Reads text whose digits are the characters of `alphabet`, such as "HT", the first of which is 0.
+// Case matters. White space is skipped, unless the alphabet has it.
+pub fn Digits.spelled(alphabet: Str, text: Str) -> Digits fails BadDigits {
+  var value_of = Map<Char, Int>()
+  for value, symbol in alphabet.char_list() {
+    // One of its two digits could never come up, so the digits wouldn't be fair.
+    if value_of.has(symbol) { fail :repeated_symbol(symbol) }
+    value_of[symbol] = value
+  }
+
+  read_symbols(value_of.size, text, symbol => value_of.get(symbol))
+}
+
+fn read_symbols(base: Int, text: Str, value_of: fn(Char) -> Int?) -> Digits fails BadDigits {
+  if base < 2 { fail :base_too_small(base) }
+  var values = List<Int>()
+  for at, symbol in text.char_list() {
+    if value_of(symbol) is some(value) {
+      values.push(value)
+    } else if not symbol.is_space() {
+      fail :bad_digit(at)
+    }
+  }
+
+  Digits.of(base, values)
+}

@@ -1,0 +1,41 @@
+test "digits run from 0 to one less than their base" {
+  expect Digits.of(6, [0, 5]).values == [0, 5]
+  expect Digits.of(6, []).values.is_empty()
+  expect Digits.of(Int.max_value(), [Int.max_value() - 1]) succeeds
+  expect Digits.of(6, [0, each(6, -1)]) fails :bad_digit(1)
+}
+
+test "a die's faces run from 1" {
+  expect Digits.dice(6, [1, 6]) == Digits.of(6, [0, 5])
+  expect Digits.dice(6, [1, each(0, 7, Int.min_value())]) fails :bad_digit(1)
+}
+
+test "a base below 2 is refused" {
+  base = each(1, 0, -6)
+  expect Digits.of(base, []) fails :base_too_small(_)
+  expect Digits.dice(base, []) fails :base_too_small(_)
+  expect Digits.parse(base, "0") fails :base_too_small(_)
+  expect Digits.spelled(each("", "H"), "H") fails :base_too_small(_)
+}
+
+test "a byte is a digit in base 256" { expect Digits.bytes([0, 255]) == Digits.of(256, [0, 255]) }
+
+test "text may have either case and white space, and keeps its leading zeros" {
+  expect Digits.parse(16, "00 fF\n9") == Digits.of(16, [0, 0, 15, 15, 9])
+  expect Digits.parse(36, "z") == Digits.of(36, [35])
+  expect Digits.parse(8, "7 8") fails :bad_digit(2)
+  expect Digits.parse(16, "0x1f") fails :bad_digit(1)
+  expect Digits.parse(37, "0") fails :base_needs_alphabet(37)
+}
+
+test "an alphabet may have any characters, but none twice" {
+  expect Digits.spelled("HT", "HT TH") == Digits.of(2, [0, 1, 1, 0])
+  expect Digits.spelled("♠♥ ", "♥ ♠") == Digits.of(3, [1, 2, 0])
+  expect Digits.spelled("♠♥", "♥♥h") fails :bad_digit(2)
+  expect Digits.spelled("HTH", "T") fails :repeated_symbol('H')
+}
+
+test "a refusal says what's wrong" {
+  expect "{BadDigits.bad_digit(0)}" == "item 1 of the input isn't one of its possible values"
+  expect "{BadDigits.repeated_symbol('H')}" == "the alphabet has 'H' twice"
+}
