@@ -126,3 +126,15 @@ spec fn runs_up_to(starts: [Integer], end: Int) -> Bool {
       every i in 0..j { starts[i].value() <= starts[j].value() }
     }
 }
+
+// If each ticket gets `share` values, an outcome's stretch of values ends before a later one's.
+pub proof fn Odds.stretches_are_in_order(self, share: Int, outcome: Int, other: Int) {
+  require share >= 0, 0 <= outcome < @outcome_count(), 0 <= other < @outcome_count()
+
+  spec start = share * @first_ticket(outcome)
+  spec end = share * @first_ticket(outcome + 1)
+
+  claim 0 <= start <= end <= share * @tickets.value()
+  claim if outcome < other { end <= share * @first_ticket(other) }
+  claim if other < outcome { share * @first_ticket(other + 1) <= start }
+}
