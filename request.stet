@@ -1,0 +1,129 @@
+// What a user may ask for, what its odds are, and what the answer means.
+
+import big { Integer }
+import ./odds { Block, Odds, total }
+
+// A request as the user made it.
+pub type Question =
+  | range(Integer, Integer)  // The lowest and the highest number.
+  | choice(List<Integer>)    // Each option's weight.
+  | flip(Integer, Integer)   // The numerator and the denominator of the chance of heads.
+
+// A question that has been checked. Copies share their weights, so one is cheap to draw many times.
+pub type Request { pub readonly question: Frozen<Question>, pub readonly odds: Frozen<Odds> }
+  claim has_odds(@question, @odds)
+
+// An option is a position in the list of weights, from 0.
+pub type Outcome = number(Integer) | option(Size) | heads | tails
+
+Outcome is Shown {
+  fn text(self) -> Text {
+    match self {
+      :number(number) => "{number}"
+      :option(at) => "option {at}"
+      :heads => "heads"
+      :tails => "tails"
+    }
+  }
+}
+
+pub type BadRequest = empty_range | negative_weight(Size) | no_positive_weight | not_a_chance
+
+BadRequest is Shown {
+  fn text(self) -> Text {
+    match self {
+      :empty_range => "a range's lowest number can't be above its highest"
+      :negative_weight(at) => "the weight of option {at} is negative"
+      :no_positive_weight => "a choice needs an option whose weight is above 0"
+      :not_a_chance => "a chance has to be from 0 to 1, with a denominator above 0"
+    }
+  }
+}
+
+// Asks for a number from `low` to `high`, including both.
+pub fn Request.range(low: Int, high: Int) -> Request fails BadRequest {
+  Request.of(:range(Integer.from_int(low), Integer.from_int(high)))
+}
+
+// Asks for an option, each with a chance in proportion to its weight.
+pub fn Request.choice(weights: [Int]) -> Request fails BadRequest {
+  Request.of(:choice(weights.map(weight => Integer.from_int(weight))))
+}
+
+// Asks for a coin that comes up heads `numerator` times in `denominator`.
+pub fn Request.flip(numerator: Int, denominator: Int) -> Request fails BadRequest {
+  Request.of(:flip(Integer.from_int(numerator), Integer.from_int(denominator)))
+}
+
+// Asks a question whose numbers may be of any size.
+pub fn Request.of(question: Question) -> Request fails BadRequest {
+  claim succeeds == makes_sense(question)
+  claim if succeeds { result.question.value == question }
+
+  odds = match question {
+    :range(low, high) => {
+      if low.compare(high) > 0 { fail :empty_range }
+      Odds.equal(high.sub(low).add_int(1))
+    }
+    :choice(weights) => {
+      for at, weight in weights {
+        if weight.sign() < 0 { fail :negative_weight(at) }
+      }
+
+      if not weights.any(weight => weight.sign() > 0) { fail :no_positive_weight }
+      Odds.weighted(weights)
+    }
+    :flip(heads, out_of) => {
+      if out_of.sign() <= 0 or heads.sign() < 0 or heads.compare(out_of) > 0 { fail :not_a_chance }
+      Odds.weighted([heads, out_of.sub(heads)])
+    }
+  }
+
+  Request { question: Frozen.of(question), odds: Frozen.of(odds) }
+}
+
+// Returns the outcome that holds a block of this request's tickets.
+pub fn Request.outcome_of(self, block: Block) -> Outcome {
+  require block.outcome.sign() >= 0
+  claim stands_for(result, @question, block.outcome.value())
+
+  match @question {
+    :range(low, _) => :number(low.add(block.outcome))
+    :choice(_) => :option(Size(block.outcome.to_int() else panic("an option is in a list")))
+    :flip(_, _) => if block.outcome.is_zero() { :heads } else { :tails }
+  }
+}
+
+// The claims are written in terms of these definitions.
+
+spec fn makes_sense(question: Question) -> Bool {
+  match question {
+    :range(low, high) => low.value() <= high.value()
+    :choice(weights) => (every weight in weights { weight.value() >= 0 })
+      and any weight in weights { weight.value() > 0 }
+    :flip(heads, out_of) => 0 <= heads.value() <= out_of.value() and out_of.value() > 0
+  }
+}
+
+// Each outcome's part of the tickets is exactly the chance that the question gives it.
+pub spec fn has_odds(question: Question, odds: Odds) -> Bool {
+  tickets = odds.tickets.value()
+  match question {
+    :range(low, high) => odds.outcome_count() == tickets == high.value() - low.value() + 1
+      and every outcome in 0..tickets { odds.tickets_of(outcome) == 1 }
+    :choice(weights) => odds.outcome_count() == weights.size and every at, weight in weights {
+      odds.tickets_of(at) * total(weights) == weight.value() * tickets
+    }
+    :flip(heads, out_of) =>
+      odds.outcome_count() == 2 and odds.tickets_of(0) * out_of.value() == heads.value() * tickets
+  }
+}
+
+// Whether `outcome` is the question's outcome at this position.
+pub spec fn stands_for(outcome: Outcome, question: Question, position: Int) -> Bool {
+  match question {
+    :range(low, _) => outcome is :number(number) and number.value() == low.value() + position
+    :choice(_) => outcome is :option(at) and at == position
+    :flip(_, _) => if position == 0 { outcome is :heads } else { outcome is :tails }
+  }
+}
