@@ -1,10 +1,118 @@
 // Makes exact weighted choices from scarce random digits of any base.
+//
+// Feed digits to a Pool, and draw ranges, weighted choices and coin flips from it. What a draw
+// doesn't use is carried into the next. Given fair digits, each draw has exactly its requested odds
+// and is independent of the earlier ones.
 
 pub module
 
+import big { Integer }
 import ./digits
+import ./history { Draw, Entry }
+import ./request
+import ./reservoir { Reservoir }
 
 pub type Base = digits.Base
-
 pub type Digits = digits.Digits
 pub type BadDigits = digits.BadDigits
+pub type Question = request.Question
+pub type Request = request.Request
+pub type BadRequest = request.BadRequest
+pub type Outcome = request.Outcome
+pub type Headroom = reservoir.Headroom
+
+// With this much, an attempt loses about 0.00002 bits at most, on average, and a pool's numbers
+// still fit on a calculator.
+pub const default_headroom: Headroom = 1_000_000
+
+// A pool can't be copied, since both copies would spend the same randomness.
+pub unique type Pool { reservoir: Reservoir, history: List<Entry> }
+
+// The pool and its waiting digits have `size` possible values, and the draw needs at least
+// `needed`.
+pub type NeedMore { pub readonly size: Integer, pub readonly needed: Integer }
+  claim 1 <= @size.value() < @needed.value()
+
+NeedMore is Shown {
+  fn text(self) -> Text {
+    "more digits are needed: the pool has {@size} of the {@needed} values that this draw takes"
+  }
+}
+
+// Returns the fewest digits of this base that allow an attempt, which may still be rejected.
+pub fn NeedMore.digits(self, base: Base) -> Int {
+  var size = @size, count = 0
+  while size.compare(@needed) < 0 {
+    size = size.mul_int(base)
+    count += 1
+  }
+
+  count
+}
+
+// A draw takes waiting digits until it has `headroom` values for each one that it needs. More
+// headroom makes rejections rarer, and less makes the transcript's numbers shorter.
+pub fn Pool.new(headroom: Headroom = default_headroom) -> Pool {
+  Pool { reservoir: Reservoir.new(headroom), history: [] }
+}
+
+// Adds digits, which wait behind those that were fed before.
+pub fn Pool.feed(edit self, take digits: Digits) {
+  @reservoir.feed(digits)
+  @history.push(:fed(digits))
+}
+
+// Answers a request. If the pool is too small, feed it and ask again. Nothing has been lost, and
+// you may ask for something else instead.
+pub fn Pool.draw(edit self, request: Request) -> Outcome fails NeedMore {
+  draw = Draw { request, attempts: @reservoir.draw(request.odds) }
+  outcome = draw.outcome()
+  if not draw.attempts.is_empty() { @history.push(:drew(draw)) }
+  outcome else fail NeedMore {
+    size: @reservoir.topped_up(request.odds).0.size,
+    needed: request.odds.tickets,
+  }
+}
+
+// Returns a number from `low` to `high`, including both.
+pub fn Pool.range(edit self, low: Int, high: Int) -> Int fails BadRequest | NeedMore {
+  :number(number) = @draw(Request.range(low, high)) else panic("a range gives a number")
+  number.to_int() else panic("the number is between two Ints")
+}
+
+// Returns a position in `weights`, each with a chance in proportion to its weight.
+pub fn Pool.choose(edit self, weights: [Int]) -> Size fails BadRequest | NeedMore {
+  :option(at) = @draw(Request.choice(weights)) else panic("a choice gives an option")
+  at
+}
+
+// Returns true, for heads, `numerator` times in `denominator`.
+pub fn Pool.flip(edit self, numerator: Int, denominator: Int) -> Bool fails BadRequest | NeedMore {
+  @draw(Request.flip(numerator, denominator)) is :heads
+}
+
+// Answers the requests that `results` has no answer to yet, and adds those answers to it. If the
+// pool runs short, feed it and make the same call again.
+pub fn Pool.draw_series(edit self, requests: [Request], edit results: List<Outcome>)
+    fails NeedMore {
+  require results.size <= requests.size
+
+  for request in requests[results.size..] { results.push(@draw(request)) }
+}
+
+// Returns how many more digits of this base would give a request its full headroom. Feeding them
+// first isn't required, but loses fewer bits than waiting to be asked.
+pub fn Pool.digits_wanted(self, request: Request, base: Base) -> Int {
+  var size = @reservoir.topped_up(request.odds).0.size, count = 0
+  while reservoir.wants_more(size, request.odds.tickets, @reservoir.headroom) {
+    size = size.mul_int(base)
+    count += 1
+  }
+
+  count
+}
+
+// Returns every result so far, in order.
+pub fn Pool.results(self) -> List<Outcome> {
+  @history.filter_map(entry => if entry is :drew(draw) { draw.outcome() } else { none })
+}

@@ -10,7 +10,7 @@ pub type Question =
   | flip(Integer, Integer)   // The numerator and the denominator of the chance of heads.
 
 // A question that has been checked. Copies share their weights, so one is cheap to draw many times.
-pub type Request { pub readonly question: Frozen<Question>, pub readonly odds: Frozen<Odds> }
+pub type Request { pub readonly question: Frozen<Question>, internal readonly odds: Frozen<Odds> }
   claim has_odds(@question, @odds)
 
 // An option is a position in the list of weights, from 0.
@@ -83,7 +83,7 @@ pub fn Request.of(question: Question) -> Request fails BadRequest {
 }
 
 // Returns the outcome that holds a block of this request's tickets.
-pub fn Request.outcome_of(self, block: Block) -> Outcome {
+internal fn Request.outcome_of(self, block: Block) -> Outcome {
   require block.outcome.sign() >= 0
   claim stands_for(result, @question, block.outcome.value())
 
