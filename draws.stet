@@ -8,6 +8,7 @@ pub module
 
 import big { Integer }
 import ./digits
+import ./figures
 import ./history { Draw, Entry }
 import ./request
 import ./reservoir { Reservoir }
@@ -20,6 +21,7 @@ pub type Request = request.Request
 pub type BadRequest = request.BadRequest
 pub type Outcome = request.Outcome
 pub type Headroom = reservoir.Headroom
+pub type Figures = figures.Figures
 
 // With this much, an attempt loses about 0.00002 bits at most, on average, and a pool's numbers
 // still fit on a calculator.
@@ -116,3 +118,6 @@ pub fn Pool.digits_wanted(self, request: Request, base: Base) -> Int {
 pub fn Pool.results(self) -> List<Outcome> {
   @history.filter_map(entry => if entry is :drew(draw) { draw.outcome() } else { none })
 }
+
+// Accounts for every bit so far. Its time grows with the pool's history.
+pub fn Pool.figures(self) -> Figures { figures.tally(@history, @reservoir) }
