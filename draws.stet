@@ -12,6 +12,7 @@ import ./figures
 import ./history { Draw, Entry }
 import ./request
 import ./reservoir { Reservoir }
+import ./transcript
 
 pub type Base = digits.Base
 pub type Digits = digits.Digits
@@ -121,3 +122,7 @@ pub fn Pool.results(self) -> List<Outcome> {
 
 // Accounts for every bit so far. Its time grows with the pool's history.
 pub fn Pool.figures(self) -> Figures { figures.tally(@history, @reservoir) }
+
+// Returns all the working so far, for someone to check by hand. It shows the leftover and the
+// waiting digits, so whoever reads it can predict this pool's next results.
+pub fn Pool.transcript(self) -> Text { transcript.text_of(@history, @reservoir) }

@@ -12,7 +12,13 @@ pub type Leftover { pub readonly value: Integer, pub readonly size: Integer }
 
 // One attempt at a draw. Each ticket gets `share` consecutive values, and `spare` values remain at
 // the top. If the value is one of those, the attempt is rejected and there's no winner.
-pub data Cut { share: Integer, spare: Integer, winner: Block?, kept: Leftover }
+pub type Cut {
+  pub readonly share: Integer,
+  pub readonly spare: Integer,
+  pub readonly winner: Block?,
+  pub readonly kept: Leftover,
+}
+  claim @share.value() >= 1
 
 // Returns the leftover that holds no randomness.
 pub fn Leftover.empty() -> Leftover {

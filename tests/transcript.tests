@@ -1,0 +1,59 @@
+import draws { Digits, Pool }
+
+// Its sums were checked by hand.
+pub const worked: Str = """
+  headroom 10
+    The pool is a value below a size. It starts with value 0 and size 1.
+    A draw takes waiting digits, oldest first, until the size is a multiple of its
+    tickets, or is at least tickets * headroom, or no digits are left.
+    Digits, tickets and options count from 0, so a die's 1 is the digit 0.
+
+  feed base 6 digits 5 2
+
+  draw range 1 to 20
+    tickets: 20, one for each number
+    take 5: value 0 * 6 + 5 = 5, size 1 * 6 = 6
+    take 2: value 5 * 6 + 2 = 32, size 6 * 6 = 36
+    deal: size 36 = 20 * 1 + 16, so 1 to each ticket
+    reject: value 32 is at least 20 * 1, so it's in no ticket
+    keep: value 32 - 20 * 1 = 12, size 36 - 20 * 1 = 16
+    no result: more digits are needed
+
+  feed base 10 digits 7 4 1
+
+  draw range 1 to 20
+    tickets: 20, one for each number
+    take 7: value 12 * 10 + 7 = 127, size 16 * 10 = 160
+    deal: size 160 = 20 * 8 + 0, so 8 to each ticket
+    find: value 127 = 15 * 8 + 7, so ticket 15, and 1 + 15 = 16
+    keep: value 127 - 15 * 8 = 7, size 1 * 8 = 8
+    result 1: 16
+
+  draw choice 20 0 50
+    tickets: 7, split among the options as 2 0 5
+    take 4: value 7 * 10 + 4 = 74, size 8 * 10 = 80
+    deal: size 80 = 7 * 11 + 3, so 11 to each ticket
+    find: value 74 = 6 * 11 + 8, so ticket 6, and option 2 has 5 from ticket 2
+    keep: value 74 - 2 * 11 = 52, size 5 * 11 = 55
+    result 2: option 2
+
+  draw flip 1 in 3
+    tickets: 3, split between heads and tails as 1 2
+    deal: size 55 = 3 * 18 + 1, so 18 to each ticket
+    find: value 52 = 2 * 18 + 16, so ticket 2, and tails has 2 from ticket 1
+    keep: value 52 - 1 * 18 = 34, size 2 * 18 = 36
+    result 3: tails
+
+  end with 3 results, value 34, size 36 and 1 digit waiting
+
+  """
+
+test "a transcript works through each feed, rejection and result" {
+  var pool = Pool.new(headroom: 10)
+  expect pool.range(1, 20) fails draws.NeedMore { .. }  // This changes nothing, so it isn't shown.
+  pool.feed(Digits.dice(6, [6, 3]))
+  expect pool.range(1, 20) fails draws.NeedMore { .. }
+  pool.feed(Digits.parse(10, "741"))
+  expect pool.range(1, 20) == 16 and pool.choose([20, 0, 50]) == 2 and not pool.flip(1, 3)
+  expect pool.transcript() == worked
+}
