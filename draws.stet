@@ -6,6 +6,8 @@
 
 pub module
 
+part replay
+
 import big { Integer }
 import ./digits
 import ./figures

@@ -1,0 +1,120 @@
+// Reads a transcript back. Only its headroom, digits and requests are trusted. The rest is worked
+// out again, and has to match.
+
+part of draws
+
+// A line's number counts from 1.
+pub data BadTranscript { line: Size, fault: Fault }
+
+pub type Fault =
+  | unreadable  // The line isn't a headroom, a feed, a draw or an end, where one was due.
+  | bad_digits(BadDigits)
+  | bad_request(BadRequest)
+  | pool_too_small
+  | differs(Text)  // This is what the line should say.
+  | cut_short
+  | text_after_end
+
+BadTranscript is Shown {
+  fn text(self) -> Text {
+    reason = match @fault {
+      :unreadable => "this can't be read"
+      :bad_digits(problem) => "{problem}"
+      :bad_request(problem) => "{problem}"
+      :pool_too_small => "too few digits have been fed to attempt this draw"
+      :differs(expected) => "this should say \"{expected}\""
+      :cut_short => "the transcript stops before its last line"
+      :text_after_end => "the transcript has already ended"
+    }
+
+    "line {@line}: {reason}"
+  }
+}
+
+// Makes a transcript's draws again, and checks each line of its working. It returns the pool as it
+// stood at the end, with its results and figures, and ready for more draws. Blank lines and the
+// amount of white space don't matter.
+pub fn replay(text: Str) -> Pool fails BadTranscript {
+  var reader = Reader { lines: text.lines(), at: 0 }, writer = transcript.Writer.new()
+  headroom = read_headroom(reader.peek()) else fail reader.error(:unreadable)
+  transcript.opening(headroom, line => reader.require_line(line))
+
+  var pool = Pool.new(headroom)
+  loop {
+    words = reader.peek()
+    if words.first() == "end" { break }
+    entry = pool.repeat(words) catch fault { fail reader.error(fault) }
+    writer.entry(entry, line => reader.require_line(line))
+  }
+
+  reader.require_line(writer.closing(pool.reservoir))
+  if reader.skip_blank_lines() { fail reader.error(:text_after_end) }
+  pool
+}
+
+// Does what a line that begins an entry says, and returns the entry that this made.
+fn Pool.repeat(edit self, words: [Str]) -> Entry fails Fault {
+  entries_before = @history.size
+  match words {
+    ["feed", "base", base, "digits", ..] => @feed(read_digits(base, words[4..]))
+    ["draw", ..] => {
+      request = read_request(words[1..])
+
+      // A draw that was rejected and ran short has an entry too.
+      _ = @draw(request) catch _ {}
+    }
+    else => fail :unreadable
+  }
+
+  @history.get(entries_before) else fail :pool_too_small
+}
+
+fn read_headroom(words: [Str]) -> Headroom? {
+  ["headroom", number] = words else return none
+  Headroom.of(try number.to_int())
+}
+
+fn read_digits(base: Str, values: [Str]) -> Digits fails Fault {
+  Digits.of(read_int(base), values.map(value => read_int(value))) catch BadDigits(problem) {
+    fail Fault.bad_digits(problem)
+  }
+}
+
+fn read_request(words: [Str]) -> Request fails Fault {
+  question: Question = match words {
+    ["range", low, "to", high] => :range(read_integer(low), read_integer(high))
+    ["choice", ..] => :choice(words[1..].map(weight => read_integer(weight)))
+    ["flip", heads, "in", out_of] => :flip(read_integer(heads), read_integer(out_of))
+    else => fail :unreadable
+  }
+
+  Request.of(question) catch problem { fail :bad_request(problem) }
+}
+
+fn read_int(word: Str) -> Int fails Fault { word.to_int() else fail :unreadable }
+
+// A request's numbers may be of any size, so a transcript's may too.
+fn read_integer(word: Str) -> Integer fails Fault {
+  Integer.parse_decimal(word, max_digits: word.size) else fail :unreadable
+}
+
+type Reader { lines: List<Str>, at: Size }
+
+// Returns false if no other line is left.
+fn Reader.skip_blank_lines(edit self) -> Bool {
+  while @at < @lines.size and @lines[@at].is_blank() { @at += 1 }
+  @at < @lines.size
+}
+
+// Returns the words of the next line that has any.
+fn Reader.peek(edit self) -> List<Str> fails BadTranscript {
+  if not @skip_blank_lines() { fail @error(:cut_short) }
+  @lines[@at].words().list()
+}
+
+fn Reader.require_line(edit self, expected: Str) fails BadTranscript {
+  if @peek() != expected.words().list() { fail @error(:differs(expected.trim())) }
+  @at += 1
+}
+
+fn Reader.error(self, take fault: Fault) -> BadTranscript { BadTranscript { line: @at + 1, fault } }
