@@ -1,9 +1,10 @@
 // Laws that compare calls. This file is only here for its proofs, and users can't import it.
-// `is_cut` is what `Leftover.cut` claims of its result.
+// `is_cut` and `is_draw` are what `Leftover.cut` and `Pool.draw` claim that they do.
 
 import ./digits { Digit }
 import ./leftover { Cut, Leftover, is_cut }
 import ./odds { Odds }
+import ./reservoir { Attempt, Reservoir, is_draw, number, shares_of, span, winner_of }
 
 // Each new value comes from exactly one old value and digit. So if those are fair, it's fair too.
 pub proof fn mixing_is_one_to_one(before: Leftover, digit: Digit) {
@@ -55,4 +56,138 @@ pub proof fn no_ticket_never_wins(pool: Leftover, odds: Odds) {
   require pool.size.value() >= odds.tickets.value()
 
   claim if pool.cut(odds).winner is some(block) { odds.tickets_of(block.outcome.value()) > 0 }
+}
+
+// This is `winning_is_one_to_one` for a whole draw, with its waiting digits and its rejections.
+// Take any number of rejections, any outcome, and any whole value that could be kept after them.
+// Exactly one whole value gives all three.
+pub proof fn drawing_is_one_to_one(
+  attempts: [Attempt],
+  before: Reservoir,
+  after: Reservoir,
+  odds: Odds,
+  rejections: Int,
+  outcome: Int,
+  kept: Int,
+) {
+  spec shares = before.shares(odds)
+  spec tickets = odds.tickets.value()
+
+  require is_draw(attempts, before, after, odds)
+  require 0 <= rejections < shares.size, 0 <= outcome < odds.outcome_count()
+  require 0 <= kept < shares[rejections] * odds.tickets_of(outcome)
+
+  spec source =
+    tickets * shares[..rejections].sum() + shares[rejections] * odds.first_ticket(outcome) + kept
+
+  claim 0 <= source < before.whole_size()
+  claim (before.whole_value() == source)
+    == (winner_of(attempts) is some(block)
+      and attempts.size == rejections + 1
+      and block.outcome.value() == outcome
+      and after.whole_value() == kept)
+
+  answers_as_often_as_possible(before, odds)
+  attempts_are_in_order(shares, tickets, rejections, shares.size)
+  odds.stretches_are_in_order(shares[rejections], outcome, outcome)
+  if winner_of(attempts) is some(block) {
+    last = attempts.size - 1
+    odds.stretches_are_in_order(shares[last], block.outcome.value(), outcome)
+    if last < rejections { attempts_are_in_order(shares, tickets, last, rejections) }
+    if rejections < last { attempts_are_in_order(shares, tickets, rejections, last) }
+  }
+}
+
+// The whole values that no attempt can use are kept one to one too. No exact method could answer
+// for more of them, since fewer are left than there are tickets.
+pub proof fn running_short_is_one_to_one(
+  attempts: [Attempt],
+  before: Reservoir,
+  after: Reservoir,
+  odds: Odds,
+) {
+  require is_draw(attempts, before, after, odds)
+
+  spec tickets = odds.tickets.value()
+  spec usable = before.whole_size() / tickets * tickets
+
+  claim (winner_of(attempts) is none) == (before.whole_value() >= usable)
+  claim if winner_of(attempts) is none {
+    after.whole_value() == before.whole_value() - usable
+      and after.whole_size() == before.whole_size() - usable
+  }
+
+  answers_as_often_as_possible(before, odds)
+  if winner_of(attempts) is some(block) {
+    shares = before.shares(odds)
+    last = attempts.size - 1
+    odds.stretches_are_in_order(shares[last], block.outcome.value(), block.outcome.value())
+    attempts_are_in_order(shares, tickets, last, shares.size)
+  }
+}
+
+// Over all of its attempts, a draw gives each ticket as many whole values as can be shared equally.
+pub proof fn answers_as_often_as_possible(reservoir: Reservoir, odds: Odds) {
+  claim reservoir.shares(odds).sum() == reservoir.whole_size() / odds.tickets.value()
+
+  shares_leave_little(
+    reservoir.leftover.size.value(),
+    reservoir.digits[reservoir.used..],
+    odds.tickets.value(),
+    reservoir.headroom,
+  )
+}
+
+// The stretches are laid out without a look at any digit's value.
+pub proof fn layout_ignores_values(size: Int, a: [Digit], b: [Digit], tickets: Int, headroom: Int) {
+  require have_same_bases(a, b)
+  decreases (a.size, size)
+  claim shares_of(size, a, tickets, headroom) == shares_of(size, b, tickets, headroom)
+
+  digits_are_one_to_one(a, b)
+  if size < 1 or tickets < 1 { return }
+  if not a.is_empty() {
+    layout_ignores_values(size * a[0].base, a[1..], b[1..], tickets, headroom)
+  }
+
+  if size >= tickets {
+    layout_ignores_values(size % tickets, a, b, tickets, headroom)
+  }
+}
+
+// Different digits make different numbers, so fair digits make a fair whole value.
+pub proof fn digits_are_one_to_one(a: [Digit], b: [Digit]) {
+  require have_same_bases(a, b)
+  claim span(a) == span(b)
+  claim if number(a) == number(b) { a == b }
+
+  if not a.is_empty() { digits_are_one_to_one(a[1..], b[1..]) }
+}
+
+spec fn have_same_bases(a: [Digit], b: [Digit]) -> Bool {
+  a.size == b.size and every at in 0..a.size { a[at].base == b[at].base }
+}
+
+proof fn shares_leave_little(size: Int, digits: [Digit], tickets: Int, headroom: Int) {
+  require size >= 0, tickets >= 1, headroom >= 1
+  decreases (digits.size, size)
+  claim 0
+    <= size * span(digits) - tickets * shares_of(size, digits, tickets, headroom).sum()
+    < tickets
+
+  if not digits.is_empty() {
+    shares_leave_little(size * digits[0].base, digits[1..], tickets, headroom)
+  }
+
+  if size >= tickets {
+    shares_leave_little(size % tickets, digits, tickets, headroom)
+  }
+}
+
+// One attempt's stretches end before those of a later one begin.
+proof fn attempts_are_in_order(shares: [Int], tickets: Int, earlier: Int, later: Int) {
+  require tickets >= 1, 0 <= earlier < later <= shares.size, every share in shares { share >= 1 }
+  claim 0 <= tickets * shares[..earlier].sum()
+  claim tickets * shares[..earlier].sum() + shares[earlier] * tickets
+    <= tickets * shares[..later].sum()
 }
