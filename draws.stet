@@ -12,7 +12,7 @@ import big { Integer }
 import ./digits
 import ./figures
 import ./history { Draw, Entry }
-import ./request
+import ./request { is_possible, stands_for }
 import ./reservoir { Reservoir }
 import ./transcript
 
@@ -46,8 +46,17 @@ NeedMore is Shown {
 
 // Returns the fewest digits of this base that allow an attempt, which may still be rejected.
 pub fn NeedMore.digits(self, base: Base) -> Int {
+  claim result >= 1
+  claim @size.value() * big.power(base, result - 1)
+    < @needed.value()
+    <= @size.value() * big.power(base, result)
+
   var size = @size, count = 0
   while size.compare(@needed) < 0 {
+    invariant count >= 0 and size.value() == @size.value() * big.power(base, count) >= 1
+    invariant count == 0 or @size.value() * big.power(base, count - 1) < @needed.value()
+    decreases @needed.value() - size.value()
+
     size = size.mul_int(base)
     count += 1
   }
@@ -63,6 +72,8 @@ pub fn Pool.new(headroom: Headroom = default_headroom) -> Pool {
 
 // Adds digits, which wait behind those that were fed before.
 pub fn Pool.feed(edit self, take digits: Digits) {
+  claim @reservoir.is_after_feeding(old @reservoir, old digits)
+
   @reservoir.feed(digits)
   @history.push(:fed(digits))
 }
@@ -70,6 +81,29 @@ pub fn Pool.feed(edit self, take digits: Digits) {
 // Answers a request. If the pool is too small, feed it and ask again. Nothing has been lost, and
 // you may ask for something else instead.
 pub fn Pool.draw(edit self, request: Request) -> Outcome fails NeedMore {
+  spec before = old @reservoir
+  spec tickets = request.odds.tickets.value()
+
+  // A request that's too large to attempt changes nothing.
+  claim if before.whole_size() < tickets {
+    fails and identical(@reservoir, before) and identical(@history, old @history)
+  }
+
+  // Any other is drawn at its odds and recorded, and the result is the outcome that won.
+  claim if before.whole_size() >= tickets {
+    @history.last() is some(:drew(draw))
+      and reservoir.is_draw(draw.attempts, before, @reservoir, request.odds)
+      and if reservoir.winner_of(draw.attempts) is some(block) {
+        succeeds and stands_for(result, request.question, block.outcome.value())
+      } else {
+        fails
+      }
+  }
+
+  // It never gives a result that had no chance, or asks for digits that it could do without.
+  claim if succeeds { is_possible(result, request.question) }
+  claim if fails { @reservoir.whole_size() < tickets }
+
   draw = Draw { request, attempts: @reservoir.draw(request.odds) }
   outcome = draw.outcome()
   if not draw.attempts.is_empty() { @history.push(:drew(draw)) }
@@ -81,18 +115,27 @@ pub fn Pool.draw(edit self, request: Request) -> Outcome fails NeedMore {
 
 // Returns a number from `low` to `high`, including both.
 pub fn Pool.range(edit self, low: Int, high: Int) -> Int fails BadRequest | NeedMore {
+  claim if succeeds { low <= result <= high }
+  claim if low > high { fails and identical(@reservoir, old @reservoir) }
+
   :number(number) = @draw(Request.range(low, high)) else panic("a range gives a number")
   number.to_int() else panic("the number is between two Ints")
 }
 
 // Returns a position in `weights`, each with a chance in proportion to its weight.
 pub fn Pool.choose(edit self, weights: [Int]) -> Size fails BadRequest | NeedMore {
+  claim if succeeds { result < weights.size and weights[result] > 0 }
+
   :option(at) = @draw(Request.choice(weights)) else panic("a choice gives an option")
   at
 }
 
 // Returns true, for heads, `numerator` times in `denominator`.
 pub fn Pool.flip(edit self, numerator: Int, denominator: Int) -> Bool fails BadRequest | NeedMore {
+  claim if succeeds {
+    if result { numerator > 0 } else { numerator < denominator }
+  }
+
   @draw(Request.flip(numerator, denominator)) is :heads
 }
 

@@ -11,7 +11,7 @@ pub type Question =
 
 // A question that has been checked. Copies share their weights, so one is cheap to draw many times.
 pub type Request { pub readonly question: Frozen<Question>, internal readonly odds: Frozen<Odds> }
-  claim has_odds(@question, @odds)
+  claim makes_sense(@question) and has_odds(@question, @odds)
 
 // An option is a position in the list of weights, from 0.
 pub type Outcome = number(Integer) | option(Size) | heads | tails
@@ -42,16 +42,30 @@ BadRequest is Shown {
 
 // Asks for a number from `low` to `high`, including both.
 pub fn Request.range(low: Int, high: Int) -> Request fails BadRequest {
+  claim if succeeds {
+    result.question is :range(a, b) and a.value() == low and b.value() == high
+  }
+
   Request.of(:range(Integer.from_int(low), Integer.from_int(high)))
 }
 
 // Asks for an option, each with a chance in proportion to its weight.
 pub fn Request.choice(weights: [Int]) -> Request fails BadRequest {
+  claim if succeeds {
+    result.question is :choice(kept)
+      and kept.size == weights.size
+      and every at, weight in weights { kept[at].value() == weight }
+  }
+
   Request.of(:choice(weights.map(weight => Integer.from_int(weight))))
 }
 
 // Asks for a coin that comes up heads `numerator` times in `denominator`.
 pub fn Request.flip(numerator: Int, denominator: Int) -> Request fails BadRequest {
+  claim if succeeds {
+    result.question is :flip(a, b) and a.value() == numerator and b.value() == denominator
+  }
+
   Request.of(:flip(Integer.from_int(numerator), Integer.from_int(denominator)))
 }
 
@@ -86,6 +100,7 @@ pub fn Request.of(question: Question) -> Request fails BadRequest {
 internal fn Request.outcome_of(self, block: Block) -> Outcome {
   require block.outcome.sign() >= 0
   claim stands_for(result, @question, block.outcome.value())
+  claim if @odds.is_block(block) and block.count.value() > 0 { is_possible(result, @question) }
 
   match @question {
     :range(low, _) => :number(low.add(block.outcome))
@@ -125,5 +140,16 @@ pub spec fn stands_for(outcome: Outcome, question: Question, position: Int) -> B
     :range(low, _) => outcome is :number(number) and number.value() == low.value() + position
     :choice(_) => outcome is :option(at) and at == position
     :flip(_, _) => if position == 0 { outcome is :heads } else { outcome is :tails }
+  }
+}
+
+// Whether the question gives this outcome any chance.
+pub spec fn is_possible(outcome: Outcome, question: Question) -> Bool {
+  match question {
+    :range(low, high) =>
+      outcome is :number(number) and low.value() <= number.value() <= high.value()
+    :choice(weights) => outcome is :option(at) and at < weights.size and weights[at].value() > 0
+    :flip(heads, out_of) => (outcome is :heads and heads.value() > 0)
+      or (outcome is :tails and heads.value() < out_of.value())
   }
 }

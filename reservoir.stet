@@ -31,9 +31,7 @@ pub fn Reservoir.new(headroom: Headroom) -> Reservoir {
 }
 
 pub fn Reservoir.feed(edit self, digits: Digits) {
-  // The new digits go to the back of the line, and nothing else changes.
-  claim identical(self, Reservoir { ..old self, digits: @digits })
-  claim @digits == old @digits + digits.values.map(value => Digit { value, base: digits.base })
+  claim @is_after_feeding(old self, digits)
 
   for value in digits.values { @digits.push(Digit { value, base: digits.base }) }
 }
@@ -130,6 +128,14 @@ pub fn wants_more(size: Integer, tickets: Integer, headroom: Headroom) -> Bool {
 }
 
 // The claims are written in terms of these definitions.
+
+// The new digits go to the back of the line, and nothing else changes.
+pub spec fn Reservoir.is_after_feeding(self, before: Reservoir, fed: Digits) -> Bool {
+  @digits == before.digits + fed.values.map(value => Digit { value, base: fed.base })
+    and @used == before.used
+    and @leftover == before.leftover
+    and @headroom == before.headroom
+}
 
 // The leftover and the waiting digits make one long number, the whole value, which is below the
 // whole size. With fair digits, each such number is equally likely.
