@@ -118,7 +118,9 @@ fn tickets_text(request: Request) -> Text {
 fn holder_text(request: Request, block: Block) -> Text {
   outcome = request.outcome_of(block)
   if request.question is :range(low, _) { return "and {low} + {block.first} = {outcome}" }
-  "and {outcome} has {block.count} from ticket {block.first}"
+  last = block.first.add(block.count).sub_int(1)
+  if last == block.first { return "and {outcome} holds ticket {last}" }
+  "and {outcome} holds tickets {block.first} to {last}"
 }
 
 // Puts a space before each item.

@@ -33,14 +33,14 @@ pub const worked: Str = """
     tickets: 7, split among the options as 2 0 5
     take 4: value 7 * 10 + 4 = 74, size 8 * 10 = 80
     deal: size 80 = 7 * 11 + 3, so 11 to each ticket
-    find: value 74 = 6 * 11 + 8, so ticket 6, and option 2 has 5 from ticket 2
+    find: value 74 = 6 * 11 + 8, so ticket 6, and option 2 holds tickets 2 to 6
     keep: value 74 - 2 * 11 = 52, size 5 * 11 = 55
     result 2: option 2
 
   draw flip 1 in 3
     tickets: 3, split between heads and tails as 1 2
     deal: size 55 = 3 * 18 + 1, so 18 to each ticket
-    find: value 52 = 2 * 18 + 16, so ticket 2, and tails has 2 from ticket 1
+    find: value 52 = 2 * 18 + 16, so ticket 2, and tails holds tickets 1 to 2
     keep: value 52 - 1 * 18 = 34, size 2 * 18 = 36
     result 3: tails
 
@@ -56,4 +56,11 @@ test "a transcript works through each feed, rejection and result" {
   pool.feed(Digits.parse(10, "741"))
   expect pool.range(1, 20) == 16 and pool.choose([20, 0, 50]) == 2 and not pool.flip(1, 3)
   expect pool.transcript() == worked
+}
+
+test "an outcome with one ticket names just that one" {
+  var pool = Pool.new()
+  pool.feed(Digits.dice(6, [2]))
+  expect pool.flip(1, 3)
+  expect pool.transcript().contains("1 = 0 * 2 + 1, so ticket 0, and heads holds ticket 0\n")
 }
