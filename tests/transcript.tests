@@ -1,4 +1,6 @@
-import draws { Digits, Pool }
+import big { Integer }
+import draws { Digits, Headroom, Pool }
+import ./sessions { Step }
 
 // Its sums were checked by hand.
 pub const worked: Str = """
@@ -63,4 +65,29 @@ test "an outcome with one ticket names just that one" {
   pool.feed(Digits.dice(6, [2]))
   expect pool.flip(1, 3)
   expect pool.transcript().contains("1 = 0 * 2 + 1, so ticket 0, and heads holds ticket 0\n")
+}
+
+// Works out text such as "value 7 - 2 * 3", and ignores its words.
+fn evaluate(text: Str) -> Integer {
+  var total = Integer.from_int(0), term = Integer.from_int(1)
+  for word in text.words() {
+    if word == "+" or word == "-" {
+      total = total.add(term)
+      term = Integer.from_int(if word == "+" { 1 } else { -1 })
+    } else if Integer.parse_decimal(word) is some(number) {
+      term = term.mul(number)
+    }
+  }
+
+  total.add(term)
+}
+
+// A replay shares the code that writes the sums, so it wouldn't notice a wrong one.
+test "every sum in a transcript is true" (headroom: Headroom, steps: List<Step>) {
+  for line in sessions.after(headroom, steps).transcript().lines() {
+    for clause in (line.cut(':').1 else "").split(',') {
+      (left, right) = clause.cut('=')
+      if right is some(answer) { expect evaluate(left) == evaluate(answer) }
+    }
+  }
 }
