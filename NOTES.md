@@ -4,7 +4,7 @@
 - The spec says that a pool that's too small "loses nothing". An attempt that's rejected can't keep
   the fact that it was rejected, which is worth some bits. We take the spec to mean that a request
   that can't be attempted changes nothing, and that a rejected attempt keeps all of its remainder.
-  The figures report what's left of the cost as lost.
+  The figures report that cost as lost.
 
 ## Rules that must always hold
 1. With fair digits, each outcome has exactly the odds that I asked for.
@@ -15,3 +15,15 @@
    costs me nothing.
 5. Replaying a transcript gives the same results, and one whose working is wrong is refused.
 6. Every bit that I fed is accounted for, as delivered, lost or still in the pool.
+
+## Other rules
+- A draw goes ahead as soon as the pool has as many values as it has tickets. Headroom never makes
+  it ask for more. So the same digits may give other results if they're fed at other times.
+- A flip needs as many values as its denominator in lowest terms, however few bits it then spends.
+- After being asked for more, a user may drop the request and make another.
+- Efficiency is the bits delivered over the bits delivered and lost. Those still in the pool don't
+  count against it, and it's none until some are spent.
+- Digits with one bad item are refused as a whole. A base has to be at least 2.
+- A request that was refused, or was too large to attempt, isn't in the transcript.
+- A replay ignores blank lines and the amount of white space. Every word has to match, so the
+  transcript's wording is a format, and changing it makes older transcripts fail.
