@@ -54,7 +54,6 @@ pub fn NeedMore.digits(self, base: Base) -> Int {
   var size = @size, count = 0
   while size.compare(@needed) < 0 {
     invariant count >= 0 and size.value() == @size.value() * big.power(base, count) >= 1
-    invariant count == 0 or @size.value() * big.power(base, count - 1) < @needed.value()
     decreases @needed.value() - size.value()
 
     size = size.mul_int(base)

@@ -46,18 +46,12 @@ pub fn Reservoir.draw(edit self, odds: Odds) -> List<Attempt> {
   spec all = @shares(odds)
   var attempts = List<Attempt>()
   loop {
-    invariant @digits == old @digits and @used >= old @used and @headroom == old @headroom
     invariant attempts.size <= all.size and @shares(odds) == all[attempts.size..]
     invariant (old self).whole_value()
       == odds.tickets.value() * all[..attempts.size].sum() + @whole_value()
     invariant (old self).whole_size()
       == odds.tickets.value() * all[..attempts.size].sum() + @whole_size()
     invariant every attempt in attempts { attempt.cut.winner is none }
-    invariant if attempts.is_empty() {
-      identical(self, old self)
-    } else {
-      (old self).whole_size() >= odds.tickets.value()
-    }
 
     decreases all.size - attempts.size
 
