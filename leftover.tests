@@ -3,6 +3,8 @@ import ./digits { Digit }
 import ./odds { Odds }
 
 fn leftover(value: Int, size: Int) -> Leftover {
+  require 0 <= value < size
+
   Leftover { value: Integer.from_int(value), size: Integer.from_int(size) }
 }
 

@@ -10,6 +10,8 @@ fn holders(odds: Odds) -> List<Int> {
 fn small(number: Integer) -> Int { number.to_int() else panic("too large for this test") }
 
 fn weighted(weights: [Int]) -> Odds {
+  require weights.all(weight => weight >= 0), weights.any(weight => weight > 0)
+
   Odds.weighted(weights.map(weight => Integer.from_int(weight)))
 }
 

@@ -60,6 +60,8 @@ test "a refusal names the line and what's wrong with it" {
 
   expect refusal(worked.replace("headroom 10", "headroom 0")) == "line 1: this can't be read"
   expect refusal(worked.replace("flip 1 in 3", "flip 1 in x")) == "line 36: this can't be read"
+  expect refusal(worked.replace("flip 1 in 3", "toss 1 in 3")) == "line 36: this can't be read"
+  expect refusal(worked.replace("digits 5 2", "digits 5 two")) == "line 7: this can't be read"
   expect refusal(worked.replace("digits 5 2", "digits 5 6"))
     == "line 7: item 2 of the input isn't one of its possible values"
 
