@@ -50,11 +50,24 @@ pub fn Digits.dice(sides: Int, rolls: [Int]) -> Digits fails BadDigits {
 
 // Takes each byte as a digit in base 256.
 pub fn Digits.bytes(bytes: [u8]) -> Digits {
+  claim result.base == 256 and result.values.size == bytes.size
+  claim every at, byte in bytes { result.values[at] == byte }
+
   Digits { base: 256, values: bytes.map(byte => Int(byte)) }
 }
 
 // Reads text in a base up to 36, with letters of either case after 9. White space is skipped.
 pub fn Digits.parse(base: Int, text: Str) -> Digits fails BadDigits {
+  claim succeeds
+    == (2 <= base <= 36 and every symbol in text.char_list() {
+      digit_in(base, symbol) is not none or symbol.is_space()
+    })
+
+  claim if succeeds {
+    result.base == base
+      and result.values == text.char_list().filter_map(symbol => digit_in(base, symbol))
+  }
+
   if base < 2 { fail :base_too_small(base) }
   if base > 36 { fail :base_needs_alphabet(base) }
   read_symbols(base, text, symbol => symbol.to_digit(base).map(digit => Int(digit)))
@@ -63,8 +76,22 @@ pub fn Digits.parse(base: Int, text: Str) -> Digits fails BadDigits {
 // Reads text whose digits are the characters of `alphabet`, such as "HT", the first of which is 0.
 // Case matters. White space is skipped, unless the alphabet has it.
 pub fn Digits.spelled(alphabet: Str, text: Str) -> Digits fails BadDigits {
+  spec symbols = alphabet.char_list()
+
+  claim succeeds
+    == (symbols.size >= 2
+      and has_no_repeats(symbols)
+      and every symbol in text.char_list() { symbols.has(symbol) or symbol.is_space() })
+  claim if succeeds {
+    result.base == symbols.size
+      and result.values == text.char_list().filter_map(symbol => symbols.find(symbol))
+  }
+
   var value_of = Map<Char, Int>()
   for value, symbol in alphabet.char_list() {
+    invariant value_of.size == value and has_no_repeats(symbols[..value])
+    invariant every other: Char { value_of.get(other) == symbols[..value].find(other) }
+
     // One of its two digits could never come up, so the digits wouldn't be fair.
     if value_of.has(symbol) { fail :repeated_symbol(symbol) }
     value_of[symbol] = value
@@ -74,9 +101,25 @@ pub fn Digits.spelled(alphabet: Str, text: Str) -> Digits fails BadDigits {
 }
 
 fn read_symbols(base: Int, text: Str, value_of: fn(Char) -> Int?) -> Digits fails BadDigits {
+  claim succeeds
+    == (base >= 2 and every symbol in text.char_list() {
+      if value_of(symbol) is some(value) { 0 <= value < base } else { symbol.is_space() }
+    })
+
+  claim if succeeds {
+    result.base == base and result.values == text.char_list().filter_map(symbol => value_of(symbol))
+  }
+
   if base < 2 { fail :base_too_small(base) }
   var values = List<Int>()
   for at, symbol in text.char_list() {
+    spec read = text.char_list()[..at]
+
+    invariant values == read.filter_map(earlier => value_of(earlier))
+    invariant every earlier in read { value_of(earlier) is not none or earlier.is_space() }
+    invariant (every value in values { 0 <= value < base })
+      == every earlier in read { 0 <= (value_of(earlier) else 0) < base }
+
     if value_of(symbol) is some(value) {
       values.push(value)
     } else if not symbol.is_space() {
@@ -85,4 +128,23 @@ fn read_symbols(base: Int, text: Str, value_of: fn(Char) -> Int?) -> Digits fail
   }
 
   Digits.of(base, values)
+}
+
+// The claims are written in terms of these definitions.
+
+spec fn digit_in(base: Int, symbol: Char) -> Int? {
+  value = match symbol {
+    '0'..='9' => Int(symbol) - '0'
+    'a'..='z' => Int(symbol) - 'a' + 10
+    'A'..='Z' => Int(symbol) - 'A' + 10
+    else => return none
+  }
+
+  if value < base { value } else { none }
+}
+
+spec fn has_no_repeats(symbols: [Char]) -> Bool {
+  every j in 0..symbols.size {
+    every i in 0..j { symbols[i] != symbols[j] }
+  }
 }

@@ -20,6 +20,21 @@ test "a base below 2 is refused" {
 
 test "a byte is a digit in base 256" { expect Digits.bytes([0, 255]) == Digits.of(256, [0, 255]) }
 
+test "every byte is its own digit" {
+  bytes = List.filled_by(256, byte => u8(byte))
+  expect Digits.bytes(bytes).values == List.filled_by(256, digit => digit)
+}
+
+test "every digit of every base up to 36 is read, and the next is refused" {
+  symbols = each("0123456789abcdefghijklmnopqrstuvwxyz\{", "0123456789ABCDEFGHIJKLMNOPQRSTUVWXYZ[")
+  for base in 2..=36 {
+    counting = Digits.of(base, List.filled_by(base, digit => digit))
+    expect Digits.parse(base, symbols[..base]) == counting
+    expect Digits.spelled(symbols[..base], symbols[..base]) == counting
+    expect Digits.parse(base, symbols) fails :bad_digit(at) and at == base
+  }
+}
+
 test "text may have either case and white space, and keeps its leading zeros" {
   expect Digits.parse(16, "00 fF\n9") == Digits.of(16, [0, 0, 15, 15, 9])
   expect Digits.parse(36, "z") == Digits.of(36, [35])
