@@ -2,6 +2,7 @@
 // a block of consecutive ones. Outcomes are numbered from 0 too.
 
 import big { Integer }
+import ./divisors { gcd, gcd_of, gcd_of_is_greatest }
 
 pub type Odds { pub readonly tickets: Integer, layout: Layout }
   claim @tickets.value() >= 1
@@ -18,6 +19,7 @@ pub fn Odds.equal(take count: Integer) -> Odds {
   proved require count.value() >= 1
   claim result.outcome_count() == old count.value() == result.tickets.value()
   claim every outcome in 0..result.outcome_count() { result.tickets_of(outcome) == 1 }
+  claim result.is_in_lowest_terms()
 
   Odds { tickets: count, layout: :one_each }
 }
@@ -34,6 +36,8 @@ pub fn Odds.weighted(weights: [Integer]) -> Odds {
     result.tickets_of(outcome) * total(weights) == weight.value() * result.tickets.value()
   }
 
+  claim if are_ints(weights) { result.is_in_lowest_terms() }
+
   factor = common_factor(weights)
   var tickets = Integer.from_int(0)
   var starts: List<Integer> = [tickets]
@@ -48,7 +52,14 @@ pub fn Odds.weighted(weights: [Integer]) -> Odds {
     starts.push(tickets)
   }
 
-  Odds { tickets, layout: :weighted(starts) }
+  odds = Odds { tickets, layout: :weighted(starts) }
+  prove every size in 1..odds.tickets.value() {
+    if are_ints(weights) { not odds.can_be_met_by(size) }
+  } by {
+    odds.needs_every_ticket(weights, size)
+  }
+
+  odds
 }
 
 // Returns the block that a ticket is in.
@@ -74,15 +85,50 @@ pub fn Odds.counts(self) -> List<Integer> {
 }
 
 fn common_factor(weights: [Integer]) -> Integer {
+  proved require every weight in weights { weight.value() >= 0 }
   claim result.value() >= 1
+  claim if are_ints(weights) { result.value() == gcd_of(weights) }
 
-  var factor = big.Nat.zero()
-  for weight in weights { factor = factor.gcd(weight.magnitude) }
+  var factor = Integer.from_int(0)
+  for at, weight in weights {
+    invariant factor.value() >= 0
+    invariant if are_ints(weights) { factor.value() == gcd_of(weights[..at]) <= Int.max_value() }
+
+    factor = greatest_common_divisor(factor, weight)
+  }
+
   if factor.is_zero() {
     panic("some weight is positive, so the weights have a factor")
   }
 
-  factor.to_integer()
+  factor
+}
+
+// The library's gcd is many times faster than Euclid's on long numbers, but it isn't proved.
+fn greatest_common_divisor(a: Integer, b: Integer) -> Integer {
+  proved require a.value() >= 0, b.value() >= 0
+  claim result.value() >= 0
+  claim if a.value() <= Int.max_value() and b.value() <= Int.max_value() {
+    result.value() == gcd(a.value(), b.value()) <= Int.max_value()
+  }
+
+  if a.to_int() is some(x) and b.to_int() is some(y) { return Integer.from_int(euclid(x, y)) }
+
+  a.magnitude.gcd(b.magnitude).to_integer()
+}
+
+fn euclid(a: Int, b: Int) -> Int {
+  proved require a >= 0, b >= 0
+  claim result == gcd(a, b)
+
+  var divisor = a, rest = b
+  while rest > 0 {
+    invariant divisor >= 0 and rest >= 0 and gcd(divisor, rest) == gcd(a, b)
+
+    (divisor, rest) = (rest, divisor % rest)
+  }
+
+  divisor
 }
 
 // The library's gcd isn't proved, so what the odds rely on is checked here.
@@ -122,7 +168,21 @@ pub spec fn Odds.is_block(self, block: Block) -> Bool {
     and block.count.value() == @tickets_of(outcome)
 }
 
+// No pool with fewer values than there are tickets could give these odds exactly.
+pub spec fn Odds.is_in_lowest_terms(self) -> Bool {
+  every size in 1..@tickets.value() { not @can_be_met_by(size) }
+}
+
+// Whether each outcome's part of this many values is a whole number of them.
+pub spec fn Odds.can_be_met_by(self, size: Int) -> Bool {
+  every outcome in 0..@outcome_count() { @tickets_of(outcome) * size % @tickets.value() == 0 }
+}
+
 pub spec fn total(weights: [Integer]) -> Int { weights.sum(weight => weight.value()) }
+
+pub spec fn are_ints(weights: [Integer]) -> Bool {
+  every weight in weights { weight.value() <= Int.max_value() }
+}
 
 spec fn runs_up_to(starts: [Integer], end: Int) -> Bool {
   starts.size >= 1
@@ -143,4 +203,28 @@ pub proof fn Odds.stretches_are_in_order(self, share: Int, outcome: Int, other: 
   claim 0 <= start <= end <= share * @tickets.value()
   claim if outcome < other { end <= share * @first_ticket(other) }
   claim if other < outcome { share * @first_ticket(other + 1) <= start }
+}
+
+proof fn Odds.needs_every_ticket(self, weights: [Integer], size: Int) {
+  spec factor = gcd_of(weights)
+  spec tickets = @tickets.value()
+
+  require factor >= 1, 1 <= size < tickets, @outcome_count() == weights.size
+  require every at, weight in weights { 0 <= weight.value() == @tickets_of(at) * factor }
+
+  claim not @can_be_met_by(size)
+
+  if @can_be_met_by(size) {
+    prove every at, weight in weights { weight.value() * size % (tickets * factor) == 0 } by {
+      division_is_unique(
+        weight.value() * size,
+        tickets * factor,
+        @tickets_of(at) * size / tickets,
+        0,
+      )
+    }
+
+    gcd_of_is_greatest(weights, size, tickets * factor)
+    division_is_unique(factor * size, tickets * factor, 0, factor * size)
+  }
 }

@@ -39,3 +39,12 @@ test "the total weight may be too large for an Int" {
   expect small(odds.block_of(odds.tickets.sub_int(1)).outcome) == 2
   expect small(odds.block_of(odds.tickets.sub_int(2)).outcome) == 1
 }
+
+// Lowest terms are only proved for weights that fit in an Int.
+test "weights of any size are put in lowest terms" (counts: List<u64>, factor: u64, power: u8) {
+  // Two neighbors have no common factor, so these are in lowest terms already.
+  last = Integer.from_i128(counts.sum(count => i128(count)))
+  lowest = counts.map(count => Integer.from_i128(count)) + [last, last.add_int(1)]
+  scale = Integer.from_i128(i128(factor) + 1).pow(power)
+  expect Odds.weighted(lowest.map(count => count.mul(scale))).counts() == lowest
+}

@@ -1,7 +1,7 @@
 // What a user may ask for, what its odds are, and what the answer means.
 
 import big { Integer }
-import ./odds { Block, Odds, total }
+import ./odds { Block, Odds, are_ints, total }
 
 // A request as the user made it.
 pub type Question =
@@ -12,6 +12,7 @@ pub type Question =
 // A question that has been checked. Copies share their weights, so one is cheap to draw many times.
 pub type Request { pub readonly question: Frozen<Question>, internal readonly odds: Frozen<Odds> }
   claim makes_sense(@question) and has_odds(@question, @odds)
+  claim if has_int_weights(@question) { @odds.is_in_lowest_terms() }
 
 // An option is a position in the list of weights, from 0.
 pub type Outcome = number(Integer) | option(Size) | heads | tails
@@ -117,6 +118,14 @@ spec fn makes_sense(question: Question) -> Bool {
     :choice(weights) => (every weight in weights { weight.value() >= 0 })
       and any weight in weights { weight.value() > 0 }
     :flip(heads, out_of) => 0 <= heads.value() <= out_of.value() and out_of.value() > 0
+  }
+}
+
+pub spec fn has_int_weights(question: Question) -> Bool {
+  match question {
+    :range(_, _) => true
+    :choice(weights) => are_ints(weights)
+    :flip(_, out_of) => out_of.value() <= Int.max_value()
   }
 }
 
