@@ -12,7 +12,7 @@ import big { Integer }
 import ./digits
 import ./figures
 import ./history { Draw, Entry }
-import ./request { is_possible, stands_for }
+import ./request { is_possible, position_of }
 import ./reservoir { Reservoir }
 import ./transcript
 
@@ -66,12 +66,16 @@ pub fn NeedMore.digits(self, base: Base) -> Int {
 // A draw takes waiting digits until it has `headroom` values for each one that it needs. More
 // headroom makes rejections rarer, and less makes the transcript's numbers shorter.
 pub fn Pool.new(headroom: Headroom = default_headroom) -> Pool {
+  claim result.history.is_empty() and result.reservoir.whole_size() == 1
+  claim result.reservoir.headroom == headroom
+
   Pool { reservoir: Reservoir.new(headroom), history: [] }
 }
 
 // Adds digits, which wait behind those that were fed before.
 pub fn Pool.feed(edit self, take digits: Digits) {
   claim @reservoir.is_after_feeding(old @reservoir, old digits)
+  claim @history == old @history + [:fed(old digits)]
 
   @reservoir.feed(digits)
   @history.push(:fed(digits))
@@ -80,28 +84,15 @@ pub fn Pool.feed(edit self, take digits: Digits) {
 // Answers a request. If the pool is too small, feed it and ask again. Nothing has been lost, and
 // you may ask for something else instead.
 pub fn Pool.draw(edit self, request: Request) -> Outcome fails NeedMore {
-  spec before = old @reservoir
-  spec tickets = request.odds.tickets.value()
-
-  // A request that's too large to attempt changes nothing.
-  claim if before.whole_size() < tickets {
-    fails and identical(@reservoir, before) and identical(@history, old @history)
+  claim if succeeds {
+    @has_drawn(old self, request, position_of(result, request.question))
   }
 
-  // Any other is drawn at its odds and recorded, and the result is the outcome that won.
-  claim if before.whole_size() >= tickets {
-    @history.last() is some(:drew(draw))
-      and reservoir.is_draw(draw.attempts, before, @reservoir, request.odds)
-      and if reservoir.winner_of(draw.attempts) is some(block) {
-        succeeds and stands_for(result, request.question, block.outcome.value())
-      } else {
-        fails
-      }
-  }
+  claim if fails need { @ran_short(old self, request, need) }
 
   // It never gives a result that had no chance, or asks for digits that it could do without.
   claim if succeeds { is_possible(result, request.question) }
-  claim if fails { @reservoir.whole_size() < tickets }
+  claim if fails { @reservoir.whole_size() < request.odds.tickets.value() }
 
   draw = Draw { request, attempts: @reservoir.draw(request.odds) }
   outcome = draw.outcome()
@@ -115,7 +106,15 @@ pub fn Pool.draw(edit self, request: Request) -> Outcome fails NeedMore {
 // Returns a number from `low` to `high`, including both.
 pub fn Pool.range(edit self, low: Int, high: Int) -> Int fails BadRequest | NeedMore {
   claim if succeeds { low <= result <= high }
-  claim if low > high { fails and identical(@reservoir, old @reservoir) }
+  claim if Request.range(low, high) returns request {
+    if succeeds {
+      @has_drawn(old self, request, result - low)
+    } else {
+      fails NeedMore(need) and @ran_short(old self, request, need)
+    }
+  }
+
+  claim if Request.range(low, high) fails _ { fails BadRequest(_) and identical(self, old self) }
 
   :number(number) = @draw(Request.range(low, high)) else panic("a range gives a number")
   number.to_int() else panic("the number is between two Ints")
@@ -124,6 +123,15 @@ pub fn Pool.range(edit self, low: Int, high: Int) -> Int fails BadRequest | Need
 // Returns a position in `weights`, each with a chance in proportion to its weight.
 pub fn Pool.choose(edit self, weights: [Int]) -> Size fails BadRequest | NeedMore {
   claim if succeeds { result < weights.size and weights[result] > 0 }
+  claim if Request.choice(weights) returns request {
+    if succeeds {
+      @has_drawn(old self, request, result)
+    } else {
+      fails NeedMore(need) and @ran_short(old self, request, need)
+    }
+  }
+
+  claim if Request.choice(weights) fails _ { fails BadRequest(_) and identical(self, old self) }
 
   :option(at) = @draw(Request.choice(weights)) else panic("a choice gives an option")
   at
@@ -133,6 +141,18 @@ pub fn Pool.choose(edit self, weights: [Int]) -> Size fails BadRequest | NeedMor
 pub fn Pool.flip(edit self, numerator: Int, denominator: Int) -> Bool fails BadRequest | NeedMore {
   claim if succeeds {
     if result { numerator > 0 } else { numerator < denominator }
+  }
+
+  claim if Request.flip(numerator, denominator) returns request {
+    if succeeds {
+      @has_drawn(old self, request, if result { 0 } else { 1 })
+    } else {
+      fails NeedMore(need) and @ran_short(old self, request, need)
+    }
+  }
+
+  claim if Request.flip(numerator, denominator) fails _ {
+    fails BadRequest(_) and identical(self, old self)
   }
 
   @draw(Request.flip(numerator, denominator)) is :heads
@@ -170,3 +190,34 @@ pub fn Pool.figures(self) -> Figures { figures.tally(@history, @reservoir) }
 // Returns all the working so far, for someone to check by hand. It shows the leftover and the
 // waiting digits, so whoever reads it can predict this pool's next results.
 pub fn Pool.transcript(self) -> Text { transcript.text_of(@history, @reservoir) }
+
+// The claims are written in terms of these definitions.
+
+// The request was drawn at its odds, and the outcome at this position won.
+spec fn Pool.has_drawn(self, before: Pool, request: Request, position: Int) -> Bool {
+  @new_draw(before, request) is some(draw)
+    and reservoir.winner_of(draw.attempts) is some(block)
+    and block.outcome.value() == position
+}
+
+// Either the request was too large to attempt, and nothing changed, or each attempt was rejected.
+spec fn Pool.ran_short(self, before: Pool, request: Request, need: NeedMore) -> Bool {
+  need.size.value() == @reservoir.whole_size()
+    and need.needed == request.odds.tickets
+    and if before.reservoir.whole_size() < request.odds.tickets.value() {
+      identical(self, before)
+    } else {
+      @new_draw(before, request) is some(draw) and reservoir.winner_of(draw.attempts) is none
+    }
+}
+
+// If all that has happened since `before` is one recorded draw of this request, this is that draw.
+spec fn Pool.new_draw(self, before: Pool, request: Request) -> Draw? {
+  :drew(draw) = try @history.last() else return none
+  is_only_change = @history[..@history.size - 1] == before.history
+    and @reservoir.digits == before.reservoir.digits
+    and @reservoir.headroom == before.reservoir.headroom
+    and draw.request == request
+    and reservoir.is_draw(draw.attempts, before.reservoir, @reservoir, request.odds)
+  if is_only_change { draw } else { none }
+}

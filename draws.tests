@@ -23,6 +23,13 @@ test "four dice answer a range, a choice and a flip" {
   expect shown(pool.results()) == "8, option 0, tails"
 }
 
+test "a range gives each of its numbers for one digit, whatever their signs" {
+  low = each(Int.min_value(), -9, -5, -2, 0, 1, Int.max_value() - 5)
+  roll = each(1..=6)
+  var pool = rolled([roll])
+  expect pool.range(low, low + 5) == low + (roll - 1)
+}
+
 test "digits of different bases make one number" {
   var pool = rolled([6])
   pool.feed(Digits.spelled("HT", "T"))

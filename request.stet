@@ -43,6 +43,7 @@ BadRequest is Shown {
 
 // Asks for a number from `low` to `high`, including both.
 pub fn Request.range(low: Int, high: Int) -> Request fails BadRequest {
+  claim succeeds == (low <= high)
   claim if succeeds {
     result.question is :range(a, b) and a.value() == low and b.value() == high
   }
@@ -52,6 +53,7 @@ pub fn Request.range(low: Int, high: Int) -> Request fails BadRequest {
 
 // Asks for an option, each with a chance in proportion to its weight.
 pub fn Request.choice(weights: [Int]) -> Request fails BadRequest {
+  claim succeeds == (weights.all(weight => weight >= 0) and weights.any(weight => weight > 0))
   claim if succeeds {
     result.question is :choice(kept)
       and kept.size == weights.size
@@ -63,6 +65,7 @@ pub fn Request.choice(weights: [Int]) -> Request fails BadRequest {
 
 // Asks for a coin that comes up heads `numerator` times in `denominator`.
 pub fn Request.flip(numerator: Int, denominator: Int) -> Request fails BadRequest {
+  claim succeeds == (0 <= numerator <= denominator and denominator > 0)
   claim if succeeds {
     result.question is :flip(a, b) and a.value() == numerator and b.value() == denominator
   }
@@ -149,6 +152,15 @@ pub spec fn stands_for(outcome: Outcome, question: Question, position: Int) -> B
     :range(low, _) => outcome is :number(number) and number.value() == low.value() + position
     :choice(_) => outcome is :option(at) and at == position
     :flip(_, _) => if position == 0 { outcome is :heads } else { outcome is :tails }
+  }
+}
+
+pub spec fn position_of(outcome: Outcome, question: Question) -> Int {
+  match outcome {
+    :number(number) => if question is :range(low, _) { number.value() - low.value() } else { -1 }
+    :option(at) => at
+    :heads => 0
+    :tails => 1
   }
 }
 

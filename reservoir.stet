@@ -25,7 +25,7 @@ pub type Reservoir {
 pub data Attempt { taken: List<Digit>, cut: Cut }
 
 pub fn Reservoir.new(headroom: Headroom) -> Reservoir {
-  claim result.whole_size() == 1
+  claim result.whole_size() == 1 and result.headroom == headroom
 
   Reservoir { headroom, leftover: Leftover.empty(), digits: [], used: 0 }
 }
