@@ -11,7 +11,7 @@ part replay
 import big { Integer }
 import ./digits
 import ./figures
-import ./history { Draw, Entry }
+import ./history { Draw, Entry, results_in }
 import ./request { is_possible, position_of }
 import ./reservoir { Reservoir }
 import ./transcript
@@ -76,6 +76,7 @@ pub fn Pool.new(headroom: Headroom = default_headroom) -> Pool {
 pub fn Pool.feed(edit self, take digits: Digits) {
   claim @reservoir.is_after_feeding(old @reservoir, old digits)
   claim @history == old @history + [:fed(old digits)]
+  claim results_in(@history) == results_in(old @history)
 
   @reservoir.feed(digits)
   @history.push(:fed(digits))
@@ -89,6 +90,7 @@ pub fn Pool.draw(edit self, request: Request) -> Outcome fails NeedMore {
   }
 
   claim if fails need { @ran_short(old self, request, need) }
+  claim results_in(@history) == results_in(old @history) + if succeeds { [result] } else { [] }
 
   // It never gives a result that had no chance, or asks for digits that it could do without.
   claim if succeeds { is_possible(result, request.question) }
@@ -164,14 +166,45 @@ pub fn Pool.draw_series(edit self, requests: [Request], edit results: List<Outco
     fails NeedMore {
   require results.size <= requests.size
 
-  for request in requests[results.size..] { results.push(@draw(request)) }
+  spec start = (old results).size
+
+  claim (old results).is_prefix_of(results) and (old @history).is_prefix_of(@history)
+  claim succeeds == (results.size == requests.size)
+
+  // Each new answer is that of its own request's draw, and none is dropped.
+  claim are_answers(@history[(old @history).size..], requests[start..], results[start..])
+  claim results_in(@history) == results_in(old @history) + results[start..]
+  claim if fails need {
+    results.size < requests.size and @lacks(requests[results.size], need)
+  }
+
+  for at, request in requests[results.size..] {
+    invariant results.size == start + at and @history.size == (old @history).size + at
+    invariant (old results).is_prefix_of(results) and (old @history).is_prefix_of(@history)
+    invariant are_answers(@history[(old @history).size..], requests[start..], results[start..])
+    invariant results_in(@history) == results_in(old @history) + results[start..]
+
+    results.push(@draw(request))
+  }
 }
 
 // Returns how many more digits of this base would give a request its full headroom. Feeding them
 // first isn't required, but loses fewer bits than waiting to be asked.
 pub fn Pool.digits_wanted(self, request: Request, base: Base) -> Int {
+  claim result >= 0 and not @is_short_with(result, base, request)
+  claim every fewer in 0..result { @is_short_with(fewer, base, request) }
+
   var size = @reservoir.topped_up(request.odds).0.size, count = 0
   while reservoir.wants_more(size, request.odds.tickets, @reservoir.headroom) {
+    invariant count >= 0 and size.value() >= 1
+    invariant reservoir.is_short(size.value(), request.odds.tickets.value(), @reservoir.headroom)
+      == @is_short_with(count, base, request)
+    invariant if @is_short_with(count, base, request) {
+      size.value() == @reservoir.whole_size() * big.power(base, count)
+    }
+
+    invariant every fewer in 0..count { @is_short_with(fewer, base, request) }
+
     size = size.mul_int(base)
     count += 1
   }
@@ -181,6 +214,8 @@ pub fn Pool.digits_wanted(self, request: Request, base: Base) -> Int {
 
 // Returns every result so far, in order.
 pub fn Pool.results(self) -> List<Outcome> {
+  claim result == results_in(@history)
+
   @history.filter_map(entry => if entry is :drew(draw) { draw.outcome() } else { none })
 }
 
@@ -202,13 +237,16 @@ spec fn Pool.has_drawn(self, before: Pool, request: Request, position: Int) -> B
 
 // Either the request was too large to attempt, and nothing changed, or each attempt was rejected.
 spec fn Pool.ran_short(self, before: Pool, request: Request, need: NeedMore) -> Bool {
-  need.size.value() == @reservoir.whole_size()
-    and need.needed == request.odds.tickets
+  @lacks(request, need)
     and if before.reservoir.whole_size() < request.odds.tickets.value() {
       identical(self, before)
     } else {
       @new_draw(before, request) is some(draw) and reservoir.winner_of(draw.attempts) is none
     }
+}
+
+spec fn Pool.lacks(self, request: Request, need: NeedMore) -> Bool {
+  need.size.value() == @reservoir.whole_size() and need.needed == request.odds.tickets
 }
 
 // If all that has happened since `before` is one recorded draw of this request, this is that draw.
@@ -220,4 +258,16 @@ spec fn Pool.new_draw(self, before: Pool, request: Request) -> Draw? {
     and draw.request == request
     and reservoir.is_draw(draw.attempts, before.reservoir, @reservoir, request.odds)
   if is_only_change { draw } else { none }
+}
+
+spec fn are_answers(entries: [Entry], requests: [Request], results: [Outcome]) -> Bool {
+  results.size <= entries.size and results.size <= requests.size and every at, outcome in results {
+    entries[at] is :drew(draw) and draw.request == requests[at] and draw.outcome() == some(outcome)
+  }
+}
+
+// Whether a request would still lack headroom after `count` more digits.
+spec fn Pool.is_short_with(self, count: Int, base: Int, request: Request) -> Bool {
+  size = @reservoir.whole_size() * big.power(base, count)
+  reservoir.is_short(size, request.odds.tickets.value(), @reservoir.headroom)
 }

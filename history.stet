@@ -13,3 +13,7 @@ pub fn Draw.outcome(self) -> Outcome? {
   last = try @attempts.last()
   @request.outcome_of(try last.cut.winner)
 }
+
+pub spec fn results_in(history: [Entry]) -> [Outcome] {
+  history.filter_map(entry => if entry is :drew(draw) { draw.outcome() } else { none })
+}

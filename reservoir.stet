@@ -153,7 +153,7 @@ pub spec fn number(digits: [Digit]) -> Int {
   if digits.is_empty() { 0 } else { digits[0].value * span(digits[1..]) + number(digits[1..]) }
 }
 
-spec fn is_short(size: Int, tickets: Int, headroom: Int) -> Bool {
+pub spec fn is_short(size: Int, tickets: Int, headroom: Int) -> Bool {
   tickets >= 1 and size % tickets != 0 and size / tickets < headroom
 }
 
