@@ -11,7 +11,7 @@ part replay
 import big { Integer }
 import ./digits
 import ./figures
-import ./history { Draw, Entry, results_in }
+import ./history { Draw, Entry, reservoir_after, results_in }
 import ./request { is_possible, position_of }
 import ./reservoir { Reservoir }
 import ./transcript
@@ -32,6 +32,8 @@ pub const default_headroom: Headroom = 1_000_000
 
 // A pool can't be copied, since both copies would spend the same randomness.
 pub unique type Pool { reservoir: Reservoir, history: List<Entry> }
+  // The history is complete and true: doing all of it again would lead to this reservoir.
+  claim reservoir_after(@history, @reservoir.headroom) == some(@reservoir)
 
 // The pool and its waiting digits have `size` possible values, and the draw needs at least
 // `needed`.

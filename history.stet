@@ -2,7 +2,7 @@
 
 import ./digits { Digits }
 import ./request { Outcome, Request }
-import ./reservoir { Attempt }
+import ./reservoir { Attempt, Headroom, Reservoir }
 
 pub type Entry = fed(Digits) | drew(Draw)
 
@@ -12,6 +12,28 @@ pub data Draw { request: Request, attempts: List<Attempt> }
 pub fn Draw.outcome(self) -> Outcome? {
   last = try @attempts.last()
   @request.outcome_of(try last.cut.winner)
+}
+
+// The claims are written in terms of these definitions.
+
+// Does all of a history again, from a new reservoir. It's none if any draw goes another way.
+pub spec fn reservoir_after(history: [Entry], headroom: Headroom) -> Reservoir? {
+  last = history.last() else return Reservoir.new(headroom)
+  redone(try reservoir_after(history[..history.size - 1], headroom), last)
+}
+
+// This is ordinary code, so that it can make the real calls. Only claims use it.
+pub fn redone(before: Reservoir, entry: Entry) -> Reservoir? {
+  var after = copy before
+  match entry {
+    :fed(digits) => after.feed(digits)
+    :drew(draw) => {
+      attempts = after.draw(draw.request.odds)
+      if attempts.is_empty() or attempts != draw.attempts { return none }
+    }
+  }
+
+  after
 }
 
 pub spec fn results_in(history: [Entry]) -> [Outcome] {

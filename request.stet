@@ -13,6 +13,7 @@ pub type Question =
 pub type Request { pub readonly question: Frozen<Question>, internal readonly odds: Frozen<Odds> }
   claim makes_sense(@question) and has_odds(@question, @odds)
   claim if has_int_weights(@question) { @odds.is_in_lowest_terms() }
+  claim @odds.value == odds_of(@question)  // So asking again, as a replay does, makes this request.
 
 // An option is a position in the list of weights, from 0.
 pub type Outcome = number(Integer) | option(Size) | heads | tails
@@ -78,7 +79,12 @@ pub fn Request.of(question: Question) -> Request fails BadRequest {
   claim succeeds == makes_sense(question)
   claim if succeeds { result.question.value == question }
 
-  odds = match question {
+  odds = odds_of(question)
+  Request { question: Frozen.of(question), odds: Frozen.of(odds) }
+}
+
+fn odds_of(question: Question) -> Odds fails BadRequest {
+  match question {
     :range(low, high) => {
       if low.compare(high) > 0 { fail :empty_range }
       Odds.equal(high.sub(low).add_int(1))
@@ -96,8 +102,6 @@ pub fn Request.of(question: Question) -> Request fails BadRequest {
       Odds.weighted([heads, out_of.sub(heads)])
     }
   }
-
-  Request { question: Frozen.of(question), odds: Frozen.of(odds) }
 }
 
 // Returns the outcome that holds a block of this request's tickets.
