@@ -222,7 +222,12 @@ pub fn Pool.results(self) -> List<Outcome> {
 }
 
 // Accounts for every bit so far. Its time grows with the pool's history.
-pub fn Pool.figures(self) -> Figures { figures.tally(@history, @reservoir) }
+pub fn Pool.figures(self) -> Figures {
+  claim figures.counts(result, @history)
+  claim result.digits_waiting == @reservoir.digits.size - @reservoir.used
+
+  figures.tally(@history, @reservoir)
+}
 
 // Returns all the working so far, for someone to check by hand. It shows the leftover and the
 // waiting digits, so whoever reads it can predict this pool's next results.

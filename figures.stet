@@ -3,7 +3,7 @@
 import big { Integer }
 import ./history { Entry }
 import ./leftover { Cut }
-import ./reservoir { Reservoir }
+import ./reservoir { Attempt, Reservoir }
 
 // The bits that were fed equal those that were delivered, lost and left, apart from rounding.
 pub data Figures {
@@ -34,8 +34,13 @@ Figures is Shown {
 // Each figure is worked out by itself, and none as what remains of the others, so that their
 // balance is a real check.
 pub fn tally(history: [Entry], reservoir: Reservoir) -> Figures {
+  claim counts(result, history)
+  claim result.digits_waiting == reservoir.digits.size - reservoir.used
+
   var figures = Figures {}
-  for entry in history {
+  for at, entry in history {
+    invariant counts(figures, history[..at])
+
     match entry {
       :fed(digits) => {
         figures.digits_fed += digits.values.size
@@ -73,4 +78,18 @@ fn bits_between(larger: Integer, smaller: Integer) -> F64 {
   scaled = smaller.shl(whole_bits)
   excess = larger.sub(scaled).divide_to_float(scaled) else panic("the ratio is from 1 to 4")
   F64(whole_bits) + excess.log1p() / F64(2).ln()
+}
+
+// Whether the figures count each digit, result and rejection in a history.
+pub spec fn counts(figures: Figures, history: [Entry]) -> Bool {
+  figures.digits_fed
+      == history.sum(entry => if entry is :fed(digits) { digits.values.size } else { 0 })
+    and figures.results
+      == history.sum(entry => attempts_in(entry).count(attempt => attempt.cut.winner is not none))
+    and figures.rejections
+      == history.sum(entry => attempts_in(entry).count(attempt => attempt.cut.winner is none))
+}
+
+spec fn attempts_in(entry: Entry) -> [Attempt] {
+  if entry is :drew(draw) { draw.attempts } else { [] }
 }

@@ -42,6 +42,20 @@ test "a range that's too large for a float is still accounted for" {
     == "2008.000 bits fed = 2000.000 delivered + 0.000 lost + 8.000 left, 100.00% efficient"
 }
 
+test "a loss that's too small for a float counts as none, and a huge one in full" {
+  // Of 2^2000 values, only the last is rejected.
+  request = Request.of(:range(Integer.from_int(2), Integer.from_int(2).pow(2000)))
+  (byte, spent) = each(
+    (u8(7), "2000.000 delivered + 0.000 lost + 0.000 left, 100.00%"),
+    (u8(255), "0.000 delivered + 2000.000 lost + 0.000 left, 0.00%"),
+  )
+
+  var pool = Pool.new()
+  pool.feed(Digits.bytes(List.filled(250, byte)))
+  _ = pool.draw(request) catch _ {}
+  expect "{pool.figures()}" == "2000.000 bits fed = {spent} efficient"
+}
+
 test "a thousand dice give about as many twenty-sided rolls as they could" {
   var rng = random.new(1), pool = Pool.new()
   pool.feed(Digits.of(6, List.filled_by(1000, _ => rng.below(6))))
