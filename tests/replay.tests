@@ -16,6 +16,11 @@ test "any session replays to the same results" (headroom: Headroom, steps: List<
   expect again.transcript() == pool.transcript()
 }
 
+test "a long session with many rejections replays" {
+  pool = sessions.after(each(1, draws.default_headroom), sessions.many_small_steps())
+  expect draws.replay(pool.transcript()).results() == pool.results()
+}
+
 test "a replayed pool carries on where the first one stopped" {
   var pool = draws.replay(worked)
   expect pool.results().map(outcome => "{outcome}") == ["16", "option 2", "tails"]

@@ -1,6 +1,7 @@
 // Makes a pool from generated steps, for the tests that need any session at all.
 
 import draws { Digits, Headroom, Pool, Request }
+import random
 
 pub type Step = feed(u32, List<u32>) | range(Int, Int) | choice(List<u32>) | flip(u16, u16)
 
@@ -22,4 +23,18 @@ pub fn after(headroom: Headroom, steps: [Step]) -> Pool {
   }
 
   pool
+}
+
+// Generated sessions are short, and their numbers are often too large for a draw to be attempted.
+pub fn many_small_steps() -> List<Step> {
+  var rng = random.new(1)
+  List.filled_by(1500, _ => {
+    (a, b, c) = (u16(rng.below(20)), u16(rng.below(20)), u16(rng.below(20)))
+    match rng.below(5) {
+      0 => Step.range(Int(a) - 12, Int(b) - 12)
+      1 => Step.choice([a, b, c])
+      2 => Step.flip(a, b)
+      else => Step.feed(a, [b])
+    }
+  })
 }
