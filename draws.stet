@@ -12,9 +12,12 @@ import big { Integer }
 import ./digits
 import ./figures
 import ./history { Draw, Entry, reservoir_after, results_in }
+import ./lines
+import ./page { Page }
 import ./request { is_possible, position_of }
 import ./reservoir { Reservoir }
 import ./transcript
+import ./wording
 
 pub type Base = digits.Base
 pub type Digits = digits.Digits
@@ -231,7 +234,11 @@ pub fn Pool.figures(self) -> Figures {
 
 // Returns all the working so far, for someone to check by hand. It shows the leftover and the
 // waiting digits, so whoever reads it can predict this pool's next results.
-pub fn Pool.transcript(self) -> Text { transcript.text_of(@history, @reservoir) }
+pub fn Pool.transcript(self) -> Text {
+  claim lines.without_blanks(result.lines()) == wording.lines_of(@history, @reservoir)
+
+  transcript.sheet_of(@history, @reservoir).into_text()
+}
 
 // The claims are written in terms of these definitions.
 

@@ -80,6 +80,9 @@ pub fn Odds.block_of(self, ticket: Integer) -> Block {
 
 // Returns how many tickets each outcome holds. Equal odds have too many outcomes to list.
 pub fn Odds.counts(self) -> List<Integer> {
+  claim result.size == @outcome_count()
+  claim every outcome, count in result { count.value() == @tickets_of(outcome) }
+
   :weighted(starts) = @layout else panic("only weighted odds are listed")
   List.filled_by(starts.size - 1, outcome => starts[outcome + 1].sub(starts[outcome]))
 }

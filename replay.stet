@@ -35,19 +35,20 @@ BadTranscript is Shown {
 // stood at the end, with its results and figures, and ready for more draws. Blank lines and the
 // amount of white space don't matter.
 pub fn replay(text: Str) -> Pool fails BadTranscript {
-  var reader = Reader { lines: text.lines(), at: 0 }, writer = transcript.Writer.new()
+  var reader = Reader { lines: text.lines(), at: 0, matched: proof_only([]) }
+  var writer = transcript.Writer.new()
   headroom = read_headroom(reader.peek()) else fail reader.error(:unreadable)
-  transcript.opening(headroom, line => reader.require_line(line))
+  transcript.opening(headroom, edit reader)
 
   var pool = Pool.new(headroom)
   loop {
     words = reader.peek()
     if words.first() == "end" { break }
     entry = pool.repeat(words) catch fault { fail reader.error(fault) }
-    writer.entry(entry, line => reader.require_line(line))
+    writer.entry(entry, edit reader)
   }
 
-  reader.require_line(writer.closing(pool.reservoir))
+  reader.put(writer.closing(pool.reservoir))
   if reader.skip_blank_lines() { fail reader.error(:text_after_end) }
   pool
 }
@@ -98,7 +99,7 @@ fn read_integer(word: Str) -> Integer fails Fault {
   Integer.parse_decimal(word, max_digits: word.size) else fail :unreadable
 }
 
-type Reader { lines: List<Str>, at: Size }
+type Reader { lines: List<Str>, at: Size, matched: ProofOnly<List<List<u8>>> }
 
 // Returns false if no other line is left.
 fn Reader.skip_blank_lines(edit self) -> Bool {
@@ -112,9 +113,15 @@ fn Reader.peek(edit self) -> List<Str> fails BadTranscript {
   @lines[@at].words().list()
 }
 
-fn Reader.require_line(edit self, expected: Str) fails BadTranscript {
-  if @peek() != expected.words().list() { fail @error(:differs(expected.trim())) }
-  @at += 1
+Reader is Page {
+  spec fn written(self) -> [List<u8>] { @matched }
+  spec fn expected(self) -> [List<u8>] { [] }
+
+  fn put(edit self, line: Str) fails BadTranscript {
+    if @peek() != line.words().list() { fail @error(:differs(line.trim())) }
+    @at += 1
+    @matched = proof_only(@matched + [line])
+  }
 }
 
 fn Reader.error(self, take fault: Fault) -> BadTranscript { BadTranscript { line: @at + 1, fault } }

@@ -2,96 +2,147 @@
 //
 // A replay compares every word, so a change of wording makes older transcripts fail.
 
+import big { Integer }
+import ./digits { Digit }
 import ./history { Draw, Entry }
 import ./leftover { Cut, Leftover, divide }
 import ./odds { Block }
+import ./page { Page, Sheet, has_put }
 import ./request { Question, Request }
-import ./reservoir { Headroom, Reservoir }
+import ./reservoir { Attempt, Headroom, Reservoir }
+import ./wording { State }
 
-// Follows the pool from one entry to the next. Its methods pass each line to `write` as it's made,
+// Follows the pool from one entry to the next. Its methods put each line on a page as it's made,
 // so that a replay can stop at the first one that's wrong.
 pub type Writer { pool: Leftover, results: Size }
 
-pub fn Writer.new() -> Writer { Writer { pool: Leftover.empty(), results: 0 } }
+pub fn Writer.new() -> Writer {
+  claim result.state() == wording.state_after([])
 
-pub fn text_of(history: [Entry], reservoir: Reservoir) -> Text {
-  var writer = Writer.new(), text = ""
-  opening(reservoir.headroom, line => text.add("{line}\n"))
-  for entry in history {
-    text.add("\n")
-    writer.entry(entry, line => text.add("{line}\n"))
-  }
-
-  text.add("\n{writer.closing(reservoir)}\n")
-  text
+  Writer { pool: Leftover.empty(), results: 0 }
 }
 
-pub fn opening<E>(headroom: Headroom, write: fn(Str) fails E) fails E {
-  write("headroom {headroom}")
-  write("  The pool is a value below a size. It starts with value 0 and size 1.")
-  write("  A draw takes waiting digits, oldest first, until the size is a multiple of its")
-  write("  tickets, or is at least tickets * headroom, or no digits are left.")
-  write("  Digits, tickets and options count from 0, so a die's 1 is the digit 0.")
+pub fn sheet_of(history: [Entry], reservoir: Reservoir) -> Sheet {
+  claim result.written() == wording.lines_of(history, reservoir)
+
+  var writer = Writer.new(), sheet = Sheet.new()
+  opening(reservoir.headroom, edit sheet)
+  for at, entry in history {
+    invariant writer.state() == wording.state_after(history[..at])
+    invariant sheet.written() == wording.lines_so_far(history[..at], reservoir.headroom)
+
+    sheet.skip_line()
+    writer.entry(entry, edit sheet)
+  }
+
+  sheet.skip_line()
+  sheet.put(writer.closing(reservoir))
+  sheet
+}
+
+pub fn opening<P: Page>(headroom: Headroom, edit page: P) fails P.Failure {
+  claim has_put(page, old page, wording.opening_lines(headroom), succeeds)
+
+  page.put("headroom {headroom}")
+  page.put("  The pool is a value below a size. It starts with value 0 and size 1.")
+  page.put("  A draw takes waiting digits, oldest first, until the size is a multiple of its")
+  page.put("  tickets, or is at least tickets * headroom, or no digits are left.")
+  page.put("  Digits, tickets and options count from 0, so a die's 1 is the digit 0.")
 }
 
 // Without a last line, a transcript that was cut short would pass for a whole one.
 pub fn Writer.closing(self, reservoir: Reservoir) -> Text {
+  claim result == wording.closing_line(@state(), reservoir)
+
   waiting = reservoir.digits.size - reservoir.used
   "end with {@results.with_noun("result")}, value {@pool.value}, size {@pool.size}"
     + " and {waiting.with_noun("digit")} waiting"
 }
 
-pub fn Writer.entry<E>(edit self, entry: Entry, write: fn(Str) fails E) fails E {
+pub fn Writer.entry<P: Page>(edit self, entry: Entry, edit page: P) fails P.Failure {
+  claim has_put(page, old page, wording.entry_lines((old self).state(), entry), succeeds)
+  claim if succeeds { @state() == wording.after_entry((old self).state(), entry) }
+
   match entry {
-    :fed(digits) => write("feed base {digits.base} digits{listed(digits.values)}")
-    :drew(draw) => @draw(draw, write)
+    :fed(digits) => page.put("feed base {digits.base} digits{listed_ints(digits.values)}")
+    :drew(draw) => @draw(draw, edit page)
   }
 }
 
-fn Writer.draw<E>(edit self, draw: Draw, write: fn(Str) fails E) fails E {
-  write("draw {question_text(draw.request.question)}")
-  write("  tickets: {tickets_text(draw.request)}")
-  for attempt in draw.attempts {
-    for digit in attempt.taken {
-      mixed = @pool.mixed_with(digit)
-      write(
-        "  take {digit.value}: value {@pool.value} * {digit.base} + {digit.value} = {mixed.value},"
-          + " size {@pool.size} * {digit.base} = {mixed.size}"
-      )
+fn Writer.draw<P: Page>(edit self, draw: Draw, edit page: P) fails P.Failure {
+  claim has_put(page, old page, wording.entry_lines((old self).state(), :drew(draw)), succeeds)
+  claim if succeeds {
+    @state() == wording.after_entry((old self).state(), :drew(draw))
+  }
 
-      @pool = mixed
-    }
+  page.put("draw {question_text(draw.request.question)}")
+  page.put("  tickets: {tickets_text(draw.request)}")
+  spec started = page
+  for at, attempt in draw.attempts {
+    invariant @state() == wording.after_attempts((old self).state(), draw.attempts[..at])
+    invariant has_put(
+      page,
+      started,
+      wording.attempt_lines((old self).state(), draw.attempts[..at], draw.request),
+      true,
+    )
 
-    write_cut(@pool, attempt.cut, draw.request, write)
+    @take_digits(attempt.taken, edit page)
+    write_cut(@pool, attempt.cut, draw.request, edit page)
     @pool = attempt.cut.kept
   }
 
   if draw.outcome() is some(outcome) {
     @results += 1
-    write("  result {@results}: {outcome}")
+    page.put("  result {@results}: {outcome}")
   } else {
-    write("  no result: more digits are needed")
+    page.put("  no result: more digits are needed")
   }
 }
 
-fn write_cut<E>(pool: Leftover, cut: Cut, request: Request, write: fn(Str) fails E) fails E {
+fn Writer.take_digits<P: Page>(edit self, taken: [Digit], edit page: P) fails P.Failure {
+  spec start = (old self).state()
+
+  claim has_put(page, old page, wording.take_lines(start, taken), succeeds)
+  claim if succeeds { @state() == wording.after_taking(start, taken) }
+
+  for at, digit in taken {
+    invariant @state() == wording.after_taking(start, taken[..at])
+    invariant has_put(page, old page, wording.take_lines(start, taken[..at]), true)
+
+    mixed = @pool.mixed_with(digit)
+    page.put(
+      "  take {digit.value}: value {@pool.value} * {digit.base} + {digit.value} = {mixed.value},"
+        + " size {@pool.size} * {digit.base} = {mixed.size}"
+    )
+
+    @pool = mixed
+  }
+}
+
+fn write_cut<P: Page>(pool: Leftover, cut: Cut, request: Request, edit page: P) fails P.Failure {
+  spec state = State { value: pool.value.value(), size: pool.size.value(), results: 0 }
+  claim has_put(page, old page, wording.cut_lines(state, cut, request), succeeds)
+
   tickets = request.odds.tickets
   share = cut.share
-  write("  deal: size {pool.size} = {tickets} * {share} + {cut.spare}, so {share} to each ticket")
+  page.put(
+    "  deal: size {pool.size} = {tickets} * {share} + {cut.spare}, so {share} to each ticket"
+  )
   if cut.winner is some(block) {
     found = divide(pool.value, share)
-    write(
+    page.put(
       "  find: value {pool.value} = {found.quotient} * {share} + {found.remainder},"
         + " so ticket {found.quotient}, {holder_text(request, block)}"
     )
 
-    write(
+    page.put(
       "  keep: value {pool.value} - {block.first} * {share} = {cut.kept.value},"
         + " size {block.count} * {share} = {cut.kept.size}"
     )
   } else {
-    write("  reject: value {pool.value} is at least {tickets} * {share}, so it's in no ticket")
-    write(
+    page.put("  reject: value {pool.value} is at least {tickets} * {share}, so it's in no ticket")
+    page.put(
       "  keep: value {pool.value} - {tickets} * {share} = {cut.kept.value},"
         + " size {pool.size} - {tickets} * {share} = {cut.kept.size}"
     )
@@ -99,6 +150,8 @@ fn write_cut<E>(pool: Leftover, cut: Cut, request: Request, write: fn(Str) fails
 }
 
 fn question_text(question: Question) -> Text {
+  claim result == wording.question_words(question)
+
   match question {
     :range(low, high) => "range {low} to {high}"
     :choice(weights) => "choice{listed(weights)}"
@@ -107,6 +160,8 @@ fn question_text(question: Question) -> Text {
 }
 
 fn tickets_text(request: Request) -> Text {
+  claim "  tickets: " + result == wording.tickets_line(request)
+
   tickets = request.odds.tickets
   match request.question {
     :range(_, _) => "{tickets}, one for each number"
@@ -116,16 +171,34 @@ fn tickets_text(request: Request) -> Text {
 }
 
 fn holder_text(request: Request, block: Block) -> Text {
+  claim result == wording.holder_words(request.question, block)
+
   outcome = request.outcome_of(block)
+  prove "{outcome}" == wording.outcome_words(request.question, block.outcome.value())
   if request.question is :range(low, _) { return "and {low} + {block.first} = {outcome}" }
   last = block.first.add(block.count).sub_int(1)
+  proof last.equals_by_value(block.first)
   if last == block.first { return "and {outcome} holds ticket {last}" }
   "and {outcome} holds tickets {block.first} to {last}"
 }
 
-// Puts a space before each item.
-fn listed<T: Shown>(items: [T]) -> Text {
+// Puts a space before each number.
+fn listed(numbers: [Integer]) -> Text {
+  claim result == wording.spaced(numbers.map(number => number.value()))
+
   var text = ""
-  for item in items { text.add(" {item}") }
+  for number in numbers { text.add(" {number}") }
   text
+}
+
+fn listed_ints(numbers: [Int]) -> Text {
+  claim result == wording.spaced(numbers)
+
+  var text = ""
+  for number in numbers { text.add(" {number}") }
+  text
+}
+
+pub spec fn Writer.state(self) -> State {
+  State { value: @pool.value.value(), size: @pool.size.value(), results: @results }
 }

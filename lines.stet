@@ -1,0 +1,62 @@
+// What the proofs need to know about splitting text into lines and words.
+
+pub spec fn is_blank(line: [u8]) -> Bool {
+  every n in utf8_chars(line) { is_blank_char(n) }
+}
+
+pub spec fn without_blanks(lines: [List<u8>]) -> [List<u8>] {
+  lines.filter(line => not is_blank(line))
+}
+
+pub spec fn is_printable(text: [u8]) -> Bool {
+  every byte in text { ' ' <= byte <= '~' }
+}
+
+// Such a line survives being joined to others and split again.
+pub spec fn is_plain(line: [u8]) -> Bool {
+  is_printable(line) and line.size >= 3 and line[2] != ' '
+}
+
+pub spec fn are_plain(lines: [List<u8>]) -> Bool {
+  every line in lines { is_plain(line) }
+}
+
+// Whether a text is these lines and some blank ones, and is ready for another.
+pub spec fn is_made_of(text: [u8], lines: [List<u8>]) -> Bool {
+  without_blanks(text.line_list()) == lines
+    and (text.is_empty() or (text[0] < 128 and text[text.size - 1] == '\n'))
+}
+
+pub proof fn adding_a_line(text: [u8], lines: [List<u8>], line: [u8]) {
+  require is_made_of(text, lines), line.is_empty() or is_plain(line)
+  claim is_made_of(text + line + "\n", if line.is_empty() { lines } else { lines + [line] })
+
+  line_is_split_off(text, line)
+  if not line.is_empty() { text_is_not_blank(line, 2) }
+}
+
+proof fn line_is_split_off(text: [u8], line: [u8]) {
+  require text.is_empty() or text[text.size - 1] == '\n', is_printable(line)
+  decreases text.size
+  claim (text + line + "\n").line_list() == text.line_list() + [line]
+
+  if text.is_empty() {
+    prove (text + line + "\n").find_or_end('\n') == line.size
+    return
+  }
+
+  end = text.find_or_end('\n')
+  prove (text + line + "\n").find_or_end('\n') == end
+  prove (text + line + "\n")[end + 1..] == text[end + 1..] + line + "\n"
+  line_is_split_off(text[end + 1..], line)
+}
+
+proof fn text_is_not_blank(line: [u8], at: Int) {
+  require is_printable(line), 0 <= at < line.size, line[at] != ' '
+  decreases at
+  claim not is_blank(line)
+
+  prove utf8_chars(line) == [Int(line[0])] + utf8_chars(line[1..])
+
+  if at > 0 { text_is_not_blank(line[1..], at - 1) }
+}

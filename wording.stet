@@ -1,0 +1,206 @@
+// The transcript's format: which lines a history gives, word for word. It's only for claims, and
+// the writer is proved to follow it. A change here makes older transcripts fail.
+
+import ./digits { Digit }
+import ./history { Draw, Entry }
+import ./leftover { Cut }
+import ./lines { are_plain, is_plain, is_printable }
+import ./odds { Block, Odds }
+import ./request { Question, Request }
+import ./reservoir { Attempt, Reservoir, winner_of }
+
+// The pool and the number of results, as the lines so far leave them.
+pub spec data State { value: Int, size: Int, results: Int }
+
+// Every line but the blank ones.
+pub spec fn lines_of(history: [Entry], reservoir: Reservoir) -> [List<u8>] {
+  claim are_plain(result)
+
+  lines_so_far(history, reservoir.headroom) + [closing_line(state_after(history), reservoir)]
+}
+
+pub spec fn lines_so_far(history: [Entry], headroom: Int) -> [List<u8>] {
+  claim are_plain(result)
+
+  last = history.last() else return opening_lines(headroom)
+  earlier = history[..history.size - 1]
+  lines_so_far(earlier, headroom) + entry_lines(state_after(earlier), last)
+}
+
+pub spec fn state_after(history: [Entry]) -> State {
+  last = history.last() else return State { value: 0, size: 1, results: 0 }
+  after_entry(state_after(history[..history.size - 1]), last)
+}
+
+pub spec fn after_entry(state: State, entry: Entry) -> State {
+  :drew(draw) = entry else return state
+  after = after_attempts(state, draw.attempts)
+  if winner_of(draw.attempts) is none {
+    after
+  } else {
+    State { ..after, results: state.results + 1 }
+  }
+}
+
+pub spec fn after_attempts(state: State, attempts: [Attempt]) -> State {
+  last = attempts.last() else return state
+  State { ..state, value: last.cut.kept.value.value(), size: last.cut.kept.size.value() }
+}
+
+pub spec fn after_taking(state: State, taken: [Digit]) -> State {
+  last = taken.last() else return state
+  before = after_taking(state, taken[..taken.size - 1])
+  State { ..state, value: before.value * last.base + last.value, size: before.size * last.base }
+}
+
+pub spec fn opening_lines(headroom: Int) -> [List<u8>] {
+  claim are_plain(result)
+
+  [
+    "headroom {headroom}",
+    "  The pool is a value below a size. It starts with value 0 and size 1.",
+    "  A draw takes waiting digits, oldest first, until the size is a multiple of its",
+    "  tickets, or is at least tickets * headroom, or no digits are left.",
+    "  Digits, tickets and options count from 0, so a die's 1 is the digit 0.",
+  ]
+}
+
+pub spec fn closing_line(state: State, reservoir: Reservoir) -> [u8] {
+  claim is_plain(result)
+
+  "end with "
+    + counted(state.results, "result")
+    + ", value {state.value}, size {state.size} and "
+    + counted(reservoir.digits.size - reservoir.used, "digit")
+    + " waiting"
+}
+
+pub spec fn counted(count: Int, noun: [u8]) -> [u8] {
+  decimal_with_commas(count) + " " + noun + if count == 1 { "" } else { "s" }
+}
+
+pub spec fn entry_lines(state: State, entry: Entry) -> [List<u8>] {
+  claim are_plain(result)
+
+  :drew(draw) = entry else return [heading(entry)]
+  [heading(entry), tickets_line(draw.request)]
+    + attempt_lines(state, draw.attempts, draw.request)
+    + [result_line(state, draw)]
+}
+
+// An entry's first line is all that a replay goes by.
+pub spec fn heading(entry: Entry) -> [u8] {
+  claim is_plain(result)
+
+  match entry {
+    :fed(digits) => "feed base {digits.base} digits" + spaced(digits.values)
+    :drew(draw) => "draw " + question_words(draw.request.question)
+  }
+}
+
+pub spec fn question_words(question: Question) -> [u8] {
+  claim is_printable(result)
+
+  match question {
+    :range(low, high) => "range {low.value()} to {high.value()}"
+    :choice(weights) => "choice" + spaced(weights.map(weight => weight.value()))
+    :flip(heads, out_of) => "flip {heads.value()} in {out_of.value()}"
+  }
+}
+
+pub spec fn tickets_line(request: Request) -> [u8] {
+  claim is_plain(result)
+
+  odds = request.odds
+  counts = spaced(range_list(0, odds.outcome_count()).map(outcome => odds.tickets_of(outcome)))
+  "  tickets: {odds.tickets.value()}, " + match request.question {
+    :range(_, _) => "one for each number"
+    :choice(_) => "split among the options as" + counts
+    :flip(_, _) => "split between heads and tails as" + counts
+  }
+}
+
+pub spec fn attempt_lines(state: State, attempts: [Attempt], request: Request) -> [List<u8>] {
+  claim are_plain(result)
+
+  last = attempts.last() else return []
+  earlier = attempts[..attempts.size - 1]
+  before = after_attempts(state, earlier)
+  attempt_lines(state, earlier, request)
+    + take_lines(before, last.taken)
+    + cut_lines(after_taking(before, last.taken), last.cut, request)
+}
+
+pub spec fn take_lines(state: State, taken: [Digit]) -> [List<u8>] {
+  claim are_plain(result)
+
+  last = taken.last() else return []
+  earlier = taken[..taken.size - 1]
+  take_lines(state, earlier) + [take_line(after_taking(state, earlier), last)]
+}
+
+pub spec fn take_line(pool: State, digit: Digit) -> [u8] {
+  claim is_plain(result)
+
+  "  take {digit.value}: value {pool.value} * {digit.base} + {digit.value}"
+    + " = {pool.value * digit.base + digit.value},"
+    + " size {pool.size} * {digit.base} = {pool.size * digit.base}"
+}
+
+pub spec fn cut_lines(pool: State, cut: Cut, request: Request) -> [List<u8>] {
+  claim are_plain(result)
+
+  (tickets, share) = (request.odds.tickets.value(), cut.share.value())
+  (value, size) = (cut.kept.value.value(), cut.kept.size.value())
+  deal = "  deal: size {pool.size} = {tickets} * {share} + {cut.spare.value()},"
+    + " so {share} to each ticket"
+  block = cut.winner else return [
+    deal,
+    "  reject: value {pool.value} is at least {tickets} * {share}, so it's in no ticket",
+    "  keep: value {pool.value} - {tickets} * {share} = {value},"
+      + " size {pool.size} - {tickets} * {share} = {size}",
+  ]
+
+  [
+    deal,
+    "  find: value {pool.value} = {pool.value / share} * {share} + {pool.value % share},"
+      + " so ticket {pool.value / share}, "
+      + holder_words(request.question, block),
+    "  keep: value {pool.value} - {block.first.value()} * {share} = {value},"
+      + " size {block.count.value()} * {share} = {size}",
+  ]
+}
+
+pub spec fn holder_words(question: Question, block: Block) -> [u8] {
+  claim is_printable(result)
+
+  (first, count) = (block.first.value(), block.count.value())
+  outcome = outcome_words(question, block.outcome.value())
+  if question is :range(low, _) { return "and {low.value()} + {first} = " + outcome }
+  if count == 1 { return "and " + outcome + " holds ticket {first}" }
+  "and " + outcome + " holds tickets {first} to {first + count - 1}"
+}
+
+pub spec fn result_line(state: State, draw: Draw) -> [u8] {
+  claim is_plain(result)
+
+  block = winner_of(draw.attempts) else return "  no result: more digits are needed"
+  "  result {state.results + 1}: " + outcome_words(draw.request.question, block.outcome.value())
+}
+
+pub spec fn outcome_words(question: Question, position: Int) -> [u8] {
+  claim is_printable(result)
+
+  match question {
+    :range(low, _) => "{low.value() + position}"
+    :choice(_) => "option {position}"
+    :flip(_, _) => if position == 0 { "heads" } else { "tails" }
+  }
+}
+
+// Puts a space before each number.
+pub spec fn spaced(numbers: [Int]) -> [u8] {
+  claim is_printable(result)
+
+  numbers.flat_map(number => " {number}")
+}
