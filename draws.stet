@@ -12,7 +12,7 @@ import big { Integer }
 import ./digits
 import ./figures
 import ./history { Draw, Entry, reservoir_after, results_in }
-import ./lines
+import ./lines { without_blanks, words_of }
 import ./page { Page }
 import ./request { is_possible, position_of }
 import ./reservoir { Reservoir }
@@ -235,7 +235,7 @@ pub fn Pool.figures(self) -> Figures {
 // Returns all the working so far, for someone to check by hand. It shows the leftover and the
 // waiting digits, so whoever reads it can predict this pool's next results.
 pub fn Pool.transcript(self) -> Text {
-  claim lines.without_blanks(result.lines()) == wording.lines_of(@history, @reservoir)
+  claim without_blanks(result.lines()) == @lines()
 
   transcript.sheet_of(@history, @reservoir).into_text()
 }
@@ -285,3 +285,6 @@ spec fn Pool.is_short_with(self, count: Int, base: Int, request: Request) -> Boo
   size = @reservoir.whole_size() * big.power(base, count)
   reservoir.is_short(size, request.odds.tickets.value(), @reservoir.headroom)
 }
+
+// The lines of a pool's transcript, apart from the blank ones.
+spec fn Pool.lines(self) -> [List<u8>] { wording.lines_of(@history, @reservoir) }

@@ -8,6 +8,8 @@ pub spec fn without_blanks(lines: [List<u8>]) -> [List<u8>] {
   lines.filter(line => not is_blank(line))
 }
 
+pub spec fn words_of(lines: [List<u8>]) -> [List<List<u8>>] { lines.map(line => line.word_list()) }
+
 pub spec fn is_printable(text: [u8]) -> Bool {
   every byte in text { ' ' <= byte <= '~' }
 }

@@ -35,6 +35,11 @@ BadTranscript is Shown {
 // stood at the end, with its results and figures, and ready for more draws. Blank lines and the
 // amount of white space don't matter.
 pub fn replay(text: Str) -> Pool fails BadTranscript {
+  // It accepts only what is, word for word, the transcript of the pool that it returns.
+  claim if succeeds {
+    words_of(without_blanks(text.lines())) == words_of(result.lines())
+  }
+
   var reader = Reader { lines: text.lines(), at: 0, matched: proof_only([]) }
   var writer = transcript.Writer.new()
   headroom = read_headroom(reader.peek()) else fail reader.error(:unreadable)
@@ -42,6 +47,11 @@ pub fn replay(text: Str) -> Pool fails BadTranscript {
 
   var pool = Pool.new(headroom)
   loop {
+    invariant reader.expected() == without_blanks(text.lines())
+    invariant reader.written() == wording.lines_so_far(pool.history, headroom)
+    invariant writer.state() == wording.state_after(pool.history)
+    invariant pool.reservoir.headroom == headroom
+
     words = reader.peek()
     if words.first() == "end" { break }
     entry = pool.repeat(words) catch fault { fail reader.error(fault) }
@@ -50,11 +60,17 @@ pub fn replay(text: Str) -> Pool fails BadTranscript {
 
   reader.put(writer.closing(pool.reservoir))
   if reader.skip_blank_lines() { fail reader.error(:text_after_end) }
+  prove reader.written() == pool.lines()
+  prove reader.lines[..reader.at] == reader.lines
+  prove words_of(reader.expected()) == words_of(reader.written())
   pool
 }
 
 // Does what a line that begins an entry says, and returns the entry that this made.
 fn Pool.repeat(edit self, words: [Str]) -> Entry fails Fault {
+  claim if succeeds { @history == old @history + [result] }
+  claim @reservoir.headroom == old @reservoir.headroom
+
   entries_before = @history.size
   match words {
     ["feed", "base", base, "digits", ..] => @feed(read_digits(base, words[4..]))
@@ -100,22 +116,39 @@ fn read_integer(word: Str) -> Integer fails Fault {
 }
 
 type Reader { lines: List<Str>, at: Size, matched: ProofOnly<List<List<u8>>> }
+  claim @at <= @lines.size and words_of(without_blanks(@lines[..@at])) == words_of(@matched)
 
 // Returns false if no other line is left.
 fn Reader.skip_blank_lines(edit self) -> Bool {
+  claim @lines == old @lines and @matched == old @matched
+  claim result == (@at < @lines.size) and result == (@matched.size < @expected().size)
+  claim if result {
+    @lines[@at] == @expected()[@matched.size] and not lines.is_blank(@lines[@at])
+  }
+
   while @at < @lines.size and @lines[@at].is_blank() { @at += 1 }
+  proof filter_join(@lines[..@at], @lines[@at..], line => not lines.is_blank(line))
   @at < @lines.size
 }
 
 // Returns the words of the next line that has any.
 fn Reader.peek(edit self) -> List<Str> fails BadTranscript {
+  claim @lines == old @lines and @matched == old @matched
+  claim succeeds == (@matched.size < @expected().size)
+  claim if succeeds { result == @expected()[@matched.size].word_list() }
+  claim if succeeds {
+    @at < @lines.size
+      and @lines[@at] == @expected()[@matched.size]
+      and not lines.is_blank(@lines[@at])
+  }
+
   if not @skip_blank_lines() { fail @error(:cut_short) }
   @lines[@at].words().list()
 }
 
 Reader is Page {
   spec fn written(self) -> [List<u8>] { @matched }
-  spec fn expected(self) -> [List<u8>] { [] }
+  spec fn expected(self) -> [List<u8>] { without_blanks(@lines) }
 
   fn put(edit self, line: Str) fails BadTranscript {
     if @peek() != line.words().list() { fail @error(:differs(line.trim())) }

@@ -87,6 +87,7 @@ fn Writer.draw<P: Page>(edit self, draw: Draw, edit page: P) fails P.Failure {
       true,
     )
 
+    proof wording.attempts_are_in_order((old self).state(), draw.attempts, draw.request, at + 1)
     @take_digits(attempt.taken, edit page)
     write_cut(@pool, attempt.cut, draw.request, edit page)
     @pool = attempt.cut.kept
@@ -110,6 +111,7 @@ fn Writer.take_digits<P: Page>(edit self, taken: [Digit], edit page: P) fails P.
     invariant @state() == wording.after_taking(start, taken[..at])
     invariant has_put(page, old page, wording.take_lines(start, taken[..at]), true)
 
+    proof wording.takes_are_in_order(start, taken, at + 1)
     mixed = @pool.mixed_with(digit)
     page.put(
       "  take {digit.value}: value {@pool.value} * {digit.base} + {digit.value} = {mixed.value},"
