@@ -6,7 +6,7 @@
 
 pub module
 
-part replay
+part replay, proofs/replay
 
 import big { Integer }
 import ./digits

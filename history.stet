@@ -39,3 +39,13 @@ pub fn redone(before: Reservoir, entry: Entry) -> Reservoir? {
 pub spec fn results_in(history: [Entry]) -> [Outcome] {
   history.filter_map(entry => if entry is :drew(draw) { draw.outcome() } else { none })
 }
+
+// If a history can be done again, so can its start.
+pub proof fn start_can_be_redone(history: [Entry], headroom: Headroom, count: Int) {
+  require 0 <= count <= history.size, reservoir_after(history, headroom) is not none
+  claim reservoir_after(history[..count], headroom) is not none
+
+  if count < history.size {
+    start_can_be_redone(history[..history.size - 1], headroom, count)
+  }
+}

@@ -62,3 +62,34 @@ proof fn text_is_not_blank(line: [u8], at: Int) {
 
   if at > 0 { text_is_not_blank(line[1..], at - 1) }
 }
+
+pub spec fn is_word(text: [u8]) -> Bool {
+  not text.is_empty() and every byte in text { ' ' < byte <= '~' }
+}
+
+pub proof fn adding_a_word(line: [u8], word: [u8]) {
+  require is_word(word)
+  decreases line.size
+  claim (line + " " + word).word_list() == line.word_list() + [word]
+
+  longer = line + " " + word
+  start = line.word_start(0)
+  if start == line.size {
+    prove longer.word_start(0) == line.size + 1
+    prove longer.word_end(line.size + 2) == longer.size
+    return
+  }
+
+  end = line.word_end(start + 1)
+  prove longer.word_start(0) == start
+  prove longer.word_end(start + 1) == end
+  prove longer[end..] == line[end..] + " " + word
+  adding_a_word(line[end..], word)
+}
+
+pub proof fn one_word(word: [u8]) {
+  require is_word(word)
+  claim word.word_list() == [word]
+
+  prove word.word_start(0) == 0 and word.word_end(1) == word.size
+}

@@ -2,9 +2,20 @@
 // `is_cut` and `is_draw` are what `Leftover.cut` and `Pool.draw` claim that they do.
 
 import ./digits { Digit }
+import ./draws { Pool }
 import ./leftover { Cut, Leftover, is_cut }
 import ./odds { Odds }
 import ./reservoir { Attempt, Reservoir, is_draw, number, shares_of, span, winner_of }
+
+// A replay accepts any pool's transcript, and gives the same results. It even gives the same pool,
+// so the figures and all later draws agree too.
+pub fn replaying_gives_the_same_pool(pool: Pool) -> ProofOnly<Bool> fails draws.BadTranscript {
+  claim succeeds and result
+
+  again = draws.replay(pool.transcript())
+  (results, results_again) = (pool.results(), again.results())
+  proof_only(results_again == results and identical(again, pool))
+}
 
 // Each new value comes from exactly one old value and digit. So if those are fair, it's fair too.
 pub proof fn mixing_is_one_to_one(before: Leftover, digit: Digit) {

@@ -35,6 +35,11 @@ BadTranscript is Shown {
 // stood at the end, with its results and figures, and ready for more draws. Blank lines and the
 // amount of white space don't matter.
 pub fn replay(text: Str) -> Pool fails BadTranscript {
+  // Any pool's transcript is accepted, and gives back that very pool.
+  claim every original: Pool {
+    if without_blanks(text.lines()) == original.lines() { succeeds and identical(result, original) }
+  }
+
   // It accepts only what is, word for word, the transcript of the pool that it returns.
   claim if succeeds {
     words_of(without_blanks(text.lines())) == words_of(result.lines())
@@ -42,6 +47,12 @@ pub fn replay(text: Str) -> Pool fails BadTranscript {
 
   var reader = Reader { lines: text.lines(), at: 0, matched: proof_only([]) }
   var writer = transcript.Writer.new()
+  prove every original: Pool {
+    if reader.expected() == original.lines() { original.has_opening() }
+  } by {
+    original.opening_comes_first()
+  }
+
   headroom = read_headroom(reader.peek()) else fail reader.error(:unreadable)
   transcript.opening(headroom, edit reader)
 
@@ -51,10 +62,26 @@ pub fn replay(text: Str) -> Pool fails BadTranscript {
     invariant reader.written() == wording.lines_so_far(pool.history, headroom)
     invariant writer.state() == wording.state_after(pool.history)
     invariant pool.reservoir.headroom == headroom
+    invariant every original: Pool {
+      if reader.expected() == original.lines() { pool.is_on_the_way_to(original) }
+    }
 
+    prove every original: Pool {
+      if reader.expected() == original.lines() { pool.has_next_lines_of(original) }
+    } by {
+      pool.next_lines_follow(original)
+    }
+
+    spec before = pool
     words = reader.peek()
     if words.first() == "end" { break }
     entry = pool.repeat(words) catch fault { fail reader.error(fault) }
+    prove every original: Pool {
+      if reader.expected() == original.lines() {
+        original.history.get(before.history.size) == some(entry)
+      }
+    }
+
     writer.entry(entry, edit reader)
   }
 
@@ -70,6 +97,11 @@ pub fn replay(text: Str) -> Pool fails BadTranscript {
 fn Pool.repeat(edit self, words: [Str]) -> Entry fails Fault {
   claim if succeeds { @history == old @history + [result] }
   claim @reservoir.headroom == old @reservoir.headroom
+  claim every entry: Entry {
+    if words == wording.heading_words(entry) and (old self).could_make(entry) {
+      succeeds and result == entry
+    }
+  }
 
   entries_before = @history.size
   match words {
@@ -87,17 +119,31 @@ fn Pool.repeat(edit self, words: [Str]) -> Entry fails Fault {
 }
 
 fn read_headroom(words: [Str]) -> Headroom? {
+  claim every headroom: Headroom {
+    if words == ["headroom", "{headroom}"] { result == some(headroom) }
+  }
+
   ["headroom", number] = words else return none
   Headroom.of(try number.to_int())
 }
 
 fn read_digits(base: Str, values: [Str]) -> Digits fails Fault {
+  claim every digits: Digits {
+    if base == "{digits.base}" and values == wording.decimals(digits.values) {
+      succeeds and result == digits
+    }
+  }
+
   Digits.of(read_int(base), values.map(value => read_int(value))) catch BadDigits(problem) {
     fail Fault.bad_digits(problem)
   }
 }
 
 fn read_request(words: [Str]) -> Request fails Fault {
+  claim every request: Request {
+    if words == wording.question_word_list(request.question) { succeeds and result == request }
+  }
+
   question: Question = match words {
     ["range", low, "to", high] => :range(read_integer(low), read_integer(high))
     ["choice", ..] => :choice(words[1..].map(weight => read_integer(weight)))
@@ -108,10 +154,20 @@ fn read_request(words: [Str]) -> Request fails Fault {
   Request.of(question) catch problem { fail :bad_request(problem) }
 }
 
-fn read_int(word: Str) -> Int fails Fault { word.to_int() else fail :unreadable }
+fn read_int(word: Str) -> Int fails Fault {
+  claim every number: Int {
+    if word == "{number}" { succeeds and result == number }
+  }
+
+  word.to_int() else fail :unreadable
+}
 
 // A request's numbers may be of any size, so a transcript's may too.
 fn read_integer(word: Str) -> Integer fails Fault {
+  claim every number: Integer {
+    if word == "{number.value()}" { succeeds and result == number }
+  }
+
   Integer.parse_decimal(word, max_digits: word.size) else fail :unreadable
 }
 

@@ -1,10 +1,12 @@
 // The transcript's format: which lines a history gives, word for word. It's only for claims, and
 // the writer is proved to follow it. A change here makes older transcripts fail.
 
+part proofs/wording
+
 import ./digits { Digit }
 import ./history { Draw, Entry }
 import ./leftover { Cut }
-import ./lines { are_plain, is_plain, is_printable }
+import ./lines { adding_a_word, are_plain, is_plain, is_printable, is_word, one_word }
 import ./odds { Block, Odds }
 import ./request { Question, Request }
 import ./reservoir { Attempt, Reservoir, winner_of }
@@ -203,37 +205,4 @@ pub spec fn spaced(numbers: [Int]) -> [u8] {
   claim is_printable(result)
 
   numbers.flat_map(number => " {number}")
-}
-
-// The lines for the start of a list are the start of the lines for all of it.
-
-pub proof fn entries_are_in_order(history: [Entry], headroom: Int, count: Int) {
-  require 0 <= count <= history.size
-  claim lines_so_far(history[..count], headroom).is_prefix_of(lines_so_far(history, headroom))
-
-  if count < history.size {
-    entries_are_in_order(history[..history.size - 1], headroom, count)
-  }
-}
-
-pub proof fn attempts_are_in_order(
-  state: State,
-  attempts: [Attempt],
-  request: Request,
-  count: Int,
-) {
-  require 0 <= count <= attempts.size
-  claim attempt_lines(state, attempts[..count], request)
-    .is_prefix_of(attempt_lines(state, attempts, request))
-
-  if count < attempts.size {
-    attempts_are_in_order(state, attempts[..attempts.size - 1], request, count)
-  }
-}
-
-pub proof fn takes_are_in_order(state: State, taken: [Digit], count: Int) {
-  require 0 <= count <= taken.size
-  claim take_lines(state, taken[..count]).is_prefix_of(take_lines(state, taken))
-
-  if count < taken.size { takes_are_in_order(state, taken[..taken.size - 1], count) }
 }

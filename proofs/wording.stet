@@ -1,0 +1,116 @@
+// Facts about the format that the writer's and the replay's proofs use.
+
+part of wording
+
+// The lines for the start of a list are the start of the lines for all of it.
+
+pub proof fn entries_are_in_order(history: [Entry], headroom: Int, count: Int) {
+  require 0 <= count <= history.size
+  claim lines_so_far(history[..count], headroom).is_prefix_of(lines_so_far(history, headroom))
+
+  if count < history.size {
+    entries_are_in_order(history[..history.size - 1], headroom, count)
+  }
+}
+
+pub proof fn attempts_are_in_order(
+  state: State,
+  attempts: [Attempt],
+  request: Request,
+  count: Int,
+) {
+  require 0 <= count <= attempts.size
+  claim attempt_lines(state, attempts[..count], request)
+    .is_prefix_of(attempt_lines(state, attempts, request))
+
+  if count < attempts.size {
+    attempts_are_in_order(state, attempts[..attempts.size - 1], request, count)
+  }
+}
+
+pub proof fn takes_are_in_order(state: State, taken: [Digit], count: Int) {
+  require 0 <= count <= taken.size
+  claim take_lines(state, taken[..count]).is_prefix_of(take_lines(state, taken))
+
+  if count < taken.size { takes_are_in_order(state, taken[..taken.size - 1], count) }
+}
+
+// Splitting the lines that a replay goes by gives the words that they were made from.
+
+pub spec fn heading_words(entry: Entry) -> [List<u8>] {
+  match entry {
+    :fed(digits) => ["feed", "base", "{digits.base}", "digits"] + decimals(digits.values)
+    :drew(draw) => ["draw"] + question_word_list(draw.request.question)
+  }
+}
+
+pub spec fn question_word_list(question: Question) -> [List<u8>] {
+  match question {
+    :range(low, high) => ["range", "{low.value()}", "to", "{high.value()}"]
+    :choice(weights) => ["choice"] + decimals(weights.map(weight => weight.value()))
+    :flip(heads, out_of) => ["flip", "{heads.value()}", "in", "{out_of.value()}"]
+  }
+}
+
+pub spec fn decimals(numbers: [Int]) -> [List<u8>] { numbers.map(number => signed_decimal(number)) }
+
+pub proof fn heading_splits(entry: Entry) {
+  claim heading(entry).word_list() == heading_words(entry)
+
+  match entry {
+    :fed(digits) => {
+      one_word("feed")
+      adding_a_word("feed", "base")
+      adding_a_word("feed base", "{digits.base}")
+      adding_a_word("feed base {digits.base}", "digits")
+      adding_numbers("feed base {digits.base} digits", digits.values)
+    }
+    :drew(draw) => match draw.request.question {
+      :range(low, high) => two_numbers_split("range", low.value(), "to", high.value())
+      :choice(weights) => {
+        one_word("draw")
+        adding_a_word("draw", "choice")
+        adding_numbers("draw choice", weights.map(weight => weight.value()))
+      }
+      :flip(heads, out_of) => two_numbers_split("flip", heads.value(), "in", out_of.value())
+    }
+  }
+}
+
+proof fn two_numbers_split(kind: [u8], first: Int, link: [u8], second: Int) {
+  require is_word(kind), is_word(link)
+  claim ("draw " + kind + " {first} " + link + " {second}").word_list()
+    == ["draw", kind, "{first}", link, "{second}"]
+
+  one_word("draw")
+  adding_a_word("draw", kind)
+  adding_a_word("draw " + kind, "{first}")
+  adding_a_word("draw " + kind + " {first}", link)
+  adding_a_word("draw " + kind + " {first} " + link, "{second}")
+}
+
+proof fn adding_numbers(line: [u8], numbers: [Int]) {
+  claim (line + spaced(numbers)).word_list() == line.word_list() + decimals(numbers)
+
+  if numbers.last() is some(last) {
+    earlier = numbers[..numbers.size - 1]
+    adding_numbers(line, earlier)
+    prove line + spaced(numbers) == line + spaced(earlier) + " " + signed_decimal(last)
+    adding_a_word(line + spaced(earlier), signed_decimal(last))
+  }
+}
+
+pub proof fn opening_splits(headroom: Int) {
+  claim opening_lines(headroom)[0].word_list() == ["headroom", "{headroom}"]
+
+  one_word("headroom")
+  adding_a_word("headroom", "{headroom}")
+}
+
+pub proof fn closing_splits(state: State, reservoir: Reservoir) {
+  claim closing_line(state, reservoir).word_list().first() is some(word) and word == "end"
+
+  line = closing_line(state, reservoir)
+  prove line[..4] == "end "
+  prove line.word_start(0) == 0 and line.word_end(1) == 3
+}
