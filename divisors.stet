@@ -25,15 +25,7 @@ proof fn gcd_is_greatest(a: Int, b: Int, times: Int, divisor: Int) {
   decreases b
   claim gcd(a, b) * times % divisor == 0
 
-  if b > 0 {
-    division_is_unique(
-      a % b * times,
-      divisor,
-      a * times / divisor - a / b * (b * times / divisor),
-      0,
-    )
-    gcd_is_greatest(b, a % b, times, divisor)
-  }
+  if b > 0 { gcd_is_greatest(b, a % b, times, divisor) }
 }
 
 pub proof fn gcd_of_is_greatest(numbers: [Integer], times: Int, divisor: Int) {

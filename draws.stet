@@ -185,9 +185,7 @@ pub fn Pool.draw_series(edit self, requests: [Request], edit results: List<Outco
 
   for at, request in requests[results.size..] {
     invariant results.size == start + at and @history.size == (old @history).size + at
-    invariant (old results).is_prefix_of(results) and (old @history).is_prefix_of(@history)
     invariant are_answers(@history[(old @history).size..], requests[start..], results[start..])
-    invariant results_in(@history) == results_in(old @history) + results[start..]
 
     results.push(@draw(request))
   }

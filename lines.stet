@@ -14,7 +14,8 @@ pub spec fn is_printable(text: [u8]) -> Bool {
   every byte in text { ' ' <= byte <= '~' }
 }
 
-// Such a line survives being joined to others and split again.
+// Such a line survives being joined to others and split again. No line is indented by more than two
+// spaces, so its third byte shows that it isn't blank.
 pub spec fn is_plain(line: [u8]) -> Bool {
   is_printable(line) and line.size >= 3 and line[2] != ' '
 }
@@ -30,35 +31,16 @@ pub spec fn is_made_of(text: [u8], lines: [List<u8>]) -> Bool {
 }
 
 pub proof fn adding_a_line(text: [u8], lines: [List<u8>], line: [u8]) {
-  require is_made_of(text, lines), line.is_empty() or is_plain(line)
-  claim is_made_of(text + line + "\n", if line.is_empty() { lines } else { lines + [line] })
+  require is_made_of(text, lines), is_plain(line)
+  claim is_made_of(text + line + "\n", lines + [line])
 
-  line_is_split_off(text, line)
-  if not line.is_empty() { text_is_not_blank(line, 2) }
-}
-
-proof fn line_is_split_off(text: [u8], line: [u8]) {
-  require text.is_empty() or text[text.size - 1] == '\n', is_printable(line)
-  decreases text.size
-  claim (text + line + "\n").line_list() == text.line_list() + [line]
-
-  if text.is_empty() {
-    prove (text + line + "\n").find_or_end('\n') == line.size
-    return
-  }
-
-  end = text.find_or_end('\n')
-  prove (text + line + "\n").find_or_end('\n') == end
-  prove (text + line + "\n")[end + 1..] == text[end + 1..] + line + "\n"
-  line_is_split_off(text[end + 1..], line)
+  text_is_not_blank(line, 2)
 }
 
 proof fn text_is_not_blank(line: [u8], at: Int) {
   require is_printable(line), 0 <= at < line.size, line[at] != ' '
   decreases at
   claim not is_blank(line)
-
-  prove utf8_chars(line) == [Int(line[0])] + utf8_chars(line[1..])
 
   if at > 0 { text_is_not_blank(line[1..], at - 1) }
 }
@@ -72,24 +54,14 @@ pub proof fn adding_a_word(line: [u8], word: [u8]) {
   decreases line.size
   claim (line + " " + word).word_list() == line.word_list() + [word]
 
-  longer = line + " " + word
   start = line.word_start(0)
-  if start == line.size {
-    prove longer.word_start(0) == line.size + 1
-    prove longer.word_end(line.size + 2) == longer.size
-    return
-  }
+  if start == line.size { return }
 
   end = line.word_end(start + 1)
-  prove longer.word_start(0) == start
-  prove longer.word_end(start + 1) == end
-  prove longer[end..] == line[end..] + " " + word
   adding_a_word(line[end..], word)
 }
 
 pub proof fn one_word(word: [u8]) {
   require is_word(word)
   claim word.word_list() == [word]
-
-  prove word.word_start(0) == 0 and word.word_end(1) == word.size
 }

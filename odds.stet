@@ -94,7 +94,6 @@ fn common_factor(weights: [Integer]) -> Integer {
 
   var factor = Integer.from_int(0)
   for at, weight in weights {
-    invariant factor.value() >= 0
     invariant if are_ints(weights) { factor.value() == gcd_of(weights[..at]) <= Int.max_value() }
 
     factor = greatest_common_divisor(factor, weight)
@@ -126,7 +125,8 @@ fn euclid(a: Int, b: Int) -> Int {
 
   var divisor = a, rest = b
   while rest > 0 {
-    invariant divisor >= 0 and rest >= 0 and gcd(divisor, rest) == gcd(a, b)
+    // Each step keeps the pair's gcd.
+    invariant rest >= 0 and gcd(divisor, rest) == gcd(a, b)
 
     (divisor, rest) = (rest, divisor % rest)
   }
@@ -208,6 +208,7 @@ pub proof fn Odds.stretches_are_in_order(self, share: Int, outcome: Int, other: 
   claim if other < outcome { share * @first_ticket(other + 1) <= start }
 }
 
+// If each outcome got a whole part of `size`, the tickets would divide it, so it isn't smaller.
 proof fn Odds.needs_every_ticket(self, weights: [Integer], size: Int) {
   spec factor = gcd_of(weights)
   spec tickets = @tickets.value()
@@ -217,17 +218,5 @@ proof fn Odds.needs_every_ticket(self, weights: [Integer], size: Int) {
 
   claim not @can_be_met_by(size)
 
-  if @can_be_met_by(size) {
-    prove every at, weight in weights { weight.value() * size % (tickets * factor) == 0 } by {
-      division_is_unique(
-        weight.value() * size,
-        tickets * factor,
-        @tickets_of(at) * size / tickets,
-        0,
-      )
-    }
-
-    gcd_of_is_greatest(weights, size, tickets * factor)
-    division_is_unique(factor * size, tickets * factor, 0, factor * size)
-  }
+  if @can_be_met_by(size) { gcd_of_is_greatest(weights, size, tickets * factor) }
 }

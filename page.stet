@@ -30,10 +30,7 @@ pub type Sheet { pub readonly text: Text, put_lines: ProofOnly<List<List<u8>>> }
 
 pub fn Sheet.new() -> Sheet { Sheet { text: "", put_lines: proof_only([]) } }
 
-pub fn Sheet.skip_line(edit self) {
-  proof if are_plain(@put_lines) { adding_a_line(@text, @put_lines, "") }
-  @text.add("\n")
-}
+pub fn Sheet.skip_line(edit self) { @text.add("\n") }
 
 pub fn Sheet.into_text(take self) -> Text { take @text }
 

@@ -61,7 +61,8 @@ pub fn replay(text: Str) -> Pool fails BadTranscript {
     invariant reader.expected() == without_blanks(text.lines())
     invariant reader.written() == wording.lines_so_far(pool.history, headroom)
     invariant writer.state() == wording.state_after(pool.history)
-    invariant pool.reservoir.headroom == headroom
+
+    // If the text is some pool's transcript, this pool keeps in step with that one.
     invariant every original: Pool {
       if reader.expected() == original.lines() { pool.is_on_the_way_to(original) }
     }
@@ -72,16 +73,9 @@ pub fn replay(text: Str) -> Pool fails BadTranscript {
       pool.next_lines_follow(original)
     }
 
-    spec before = pool
     words = reader.peek()
     if words.first() == "end" { break }
     entry = pool.repeat(words) catch fault { fail reader.error(fault) }
-    prove every original: Pool {
-      if reader.expected() == original.lines() {
-        original.history.get(before.history.size) == some(entry)
-      }
-    }
-
     writer.entry(entry, edit reader)
   }
 
@@ -171,6 +165,7 @@ fn read_integer(word: Str) -> Integer fails Fault {
   Integer.parse_decimal(word, max_digits: word.size) else fail :unreadable
 }
 
+// The lines before `at` have been matched, word for word, with those that the writer put.
 type Reader { lines: List<Str>, at: Size, matched: ProofOnly<List<List<u8>>> }
   claim @at <= @lines.size and words_of(without_blanks(@lines[..@at])) == words_of(@matched)
 

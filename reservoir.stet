@@ -51,6 +51,8 @@ pub fn Reservoir.draw(edit self, odds: Odds) -> List<Attempt> {
       == odds.tickets.value() * all[..attempts.size].sum() + @whole_value()
     invariant (old self).whole_size()
       == odds.tickets.value() * all[..attempts.size].sum() + @whole_size()
+
+    // Only the last attempt can win.
     invariant every attempt in attempts { attempt.cut.winner is none }
 
     decreases all.size - attempts.size

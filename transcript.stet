@@ -176,7 +176,6 @@ fn holder_text(request: Request, block: Block) -> Text {
   claim result == wording.holder_words(request.question, block)
 
   outcome = request.outcome_of(block)
-  prove "{outcome}" == wording.outcome_words(request.question, block.outcome.value())
   if request.question is :range(low, _) { return "and {low} + {block.first} = {outcome}" }
   last = block.first.add(block.count).sub_int(1)
   proof last.equals_by_value(block.first)

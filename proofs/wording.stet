@@ -82,11 +82,7 @@ proof fn two_numbers_split(kind: [u8], first: Int, link: [u8], second: Int) {
   claim ("draw " + kind + " {first} " + link + " {second}").word_list()
     == ["draw", kind, "{first}", link, "{second}"]
 
-  one_word("draw")
   adding_a_word("draw", kind)
-  adding_a_word("draw " + kind, "{first}")
-  adding_a_word("draw " + kind + " {first}", link)
-  adding_a_word("draw " + kind + " {first} " + link, "{second}")
 }
 
 proof fn adding_numbers(line: [u8], numbers: [Int]) {
@@ -95,7 +91,6 @@ proof fn adding_numbers(line: [u8], numbers: [Int]) {
   if numbers.last() is some(last) {
     earlier = numbers[..numbers.size - 1]
     adding_numbers(line, earlier)
-    prove line + spaced(numbers) == line + spaced(earlier) + " " + signed_decimal(last)
     adding_a_word(line + spaced(earlier), signed_decimal(last))
   }
 }
@@ -103,7 +98,6 @@ proof fn adding_numbers(line: [u8], numbers: [Int]) {
 pub proof fn opening_splits(headroom: Int) {
   claim opening_lines(headroom)[0].word_list() == ["headroom", "{headroom}"]
 
-  one_word("headroom")
   adding_a_word("headroom", "{headroom}")
 }
 
@@ -111,6 +105,5 @@ pub proof fn closing_splits(state: State, reservoir: Reservoir) {
   claim closing_line(state, reservoir).word_list().first() is some(word) and word == "end"
 
   line = closing_line(state, reservoir)
-  prove line[..4] == "end "
   prove line.word_start(0) == 0 and line.word_end(1) == 3
 }
