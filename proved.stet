@@ -1,5 +1,6 @@
 // Laws that compare calls. This file is only here for its proofs, and users can't import it.
-// `is_cut` and `is_draw` are what `Leftover.cut` and `Pool.draw` claim that they do.
+// `is_cut` is what `Leftover.cut` claims that it does, and `is_draw` is the same for a pool's
+// draws.
 
 import ./digits { Digit }
 import ./draws { Pool }

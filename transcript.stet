@@ -1,6 +1,7 @@
 // Writes a pool's history as sums that someone can check by hand.
 //
-// A replay compares every word, so a change of wording makes older transcripts fail.
+// It has to follow wording.stet. A replay compares every word, so a change of wording makes older
+// transcripts fail.
 
 import big { Integer }
 import ./digits { Digit }
