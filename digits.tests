@@ -50,6 +50,10 @@ test "an alphabet may have any characters, but none twice" {
   expect Digits.spelled("HTH", "T") fails :repeated_symbol('H')
 }
 
+test "a check mark that's two characters isn't read as two digits" {
+  expect Digits.spelled("✔\u{fe0f}❌", "❌✔\u{fe0f}") fails _
+}
+
 test "a refusal says what's wrong" {
   expect "{BadDigits.bad_digit(0)}" == "item 1 of the input isn't one of its possible values"
   expect "{BadDigits.repeated_symbol('H')}" == "the alphabet has 'H' twice"
