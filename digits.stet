@@ -1,5 +1,7 @@
 // The random digits that a user feeds in, checked as they're read.
 
+import unicode
+
 pub type Base = Int where it >= 2
 
 pub data Digit { value: Int, base: Base } where 0 <= value < base
@@ -85,6 +87,12 @@ pub fn Digits.spelled(alphabet: Str, text: Str) -> Digits fails BadDigits {
   claim if succeeds {
     result.base == symbols.size
       and result.values == text.char_list().filter_map(symbol => symbols.find(symbol))
+  }
+
+  // There's a digit for each symbol that a person would count in the alphabet, and for no other.
+  claim if succeeds {
+    result.base == unicode.grapheme_count(alphabet)
+      and every symbol in symbols { not unicode.is_default_ignorable(symbol) }
   }
 
   var value_of = Map<Char, Int>()
