@@ -24,6 +24,8 @@
 - Efficiency is the bits delivered over the bits delivered and lost. Those still in the pool don't
   count against it, and it's none until some are spent.
 - Digits with one bad item are refused as a whole. A base has to be at least 2.
+- An alphabet is refused if it has an invisible character other than white space, or a symbol that's
+  made of several characters, as flags and some other emoji are.
 - A request that was refused, or was too large to attempt, isn't in the transcript.
 - A replay ignores blank lines and the amount of white space. Every word has to match, so the
   transcript's wording is a format, and changing it makes older transcripts fail.

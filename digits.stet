@@ -15,6 +15,7 @@ pub type BadDigits =
   | base_too_small(Int)
   | base_needs_alphabet(Int)
   | repeated_symbol(Char)
+  | hidden_symbol
   | bad_digit(Size)
 
 BadDigits is Shown {
@@ -23,6 +24,8 @@ BadDigits is Shown {
       :base_too_small(base) => "a base has to be at least 2, and this one is {base}"
       :base_needs_alphabet(base) => "base {base} is over 36, so its text needs an alphabet"
       :repeated_symbol(symbol) => "the alphabet has '{symbol}' twice"
+      :hidden_symbol =>
+        "the alphabet has a character that's invisible, or is part of another symbol"
       :bad_digit(position) => "item {position + 1} of the input isn't one of its possible values"
     }
   }
@@ -83,6 +86,7 @@ pub fn Digits.spelled(alphabet: Str, text: Str) -> Digits fails BadDigits {
   claim succeeds
     == (symbols.size >= 2
       and has_no_repeats(symbols)
+      and not has_hidden_symbol(alphabet)
       and every symbol in text.char_list() { symbols.has(symbol) or symbol.is_space() })
   claim if succeeds {
     result.base == symbols.size
@@ -95,6 +99,7 @@ pub fn Digits.spelled(alphabet: Str, text: Str) -> Digits fails BadDigits {
       and every symbol in symbols { not unicode.is_default_ignorable(symbol) }
   }
 
+  if has_hidden_symbol(alphabet) { fail :hidden_symbol }
   var value_of = Map<Char, Int>()
   for value, symbol in alphabet.char_list() {
     invariant value_of.size == value and has_no_repeats(symbols[..value])
@@ -106,6 +111,13 @@ pub fn Digits.spelled(alphabet: Str, text: Str) -> Digits fails BadDigits {
   }
 
   read_symbols(value_of.size, text, symbol => value_of.get(symbol))
+}
+
+// A byte order mark, an accent or half of a flag would be a digit that never came up by itself.
+fn has_hidden_symbol(alphabet: Str) -> Bool {
+  symbols = alphabet.char_list()
+  unicode.grapheme_count(alphabet) != symbols.size
+    or symbols.any(symbol => unicode.is_default_ignorable(symbol))
 }
 
 fn read_symbols(base: Int, text: Str, value_of: fn(Char) -> Int?) -> Digits fails BadDigits {

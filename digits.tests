@@ -43,7 +43,7 @@ test "text may have either case and white space, and keeps its leading zeros" {
   expect Digits.parse(37, "0") fails :base_needs_alphabet(37)
 }
 
-test "an alphabet may have any characters, but none twice" {
+test "an alphabet needn't be ASCII, but can't have a character twice" {
   expect Digits.spelled("HT", "HT TH") == Digits.of(2, [0, 1, 1, 0])
   expect Digits.spelled("♠♥ ", "♥ ♠") == Digits.of(3, [1, 2, 0])
   expect Digits.spelled("♠♥", "♥♥h") fails :bad_digit(2)
@@ -51,7 +51,13 @@ test "an alphabet may have any characters, but none twice" {
 }
 
 test "a check mark that's two characters isn't read as two digits" {
-  expect Digits.spelled("✔\u{fe0f}❌", "❌✔\u{fe0f}") fails _
+  expect Digits.spelled("✔\u{fe0f}❌", "❌✔\u{fe0f}") fails :hidden_symbol
+}
+
+test "each character of an alphabet has to show by itself" {
+  hidden = each("🇫🇷", "👍🏽", "e\u{301}", "\u{1112}\u{1161}", "\u{feff}", "\u{200b}", "\r\n")
+  expect Digits.spelled(each("{hidden}HT", "H{hidden}T", "HT{hidden}"), "HT") fails :hidden_symbol
+  expect Digits.spelled("👍👎é하⚀", "⚀하é👎👍") == Digits.of(5, [4, 3, 2, 1, 0])
 }
 
 test "a refusal says what's wrong" {
