@@ -23,3 +23,29 @@ test "a long range that's rejected again and again is cheap to refuse" {
   text = forged(1, "feed base 7 digits{" 6".repeat(12_000)}\ndraw range 1 to 1{"0".repeat(4000)}")
   expect cost_of_refusing(text) < 1000 * text.size
 }
+
+// In a request, N stands for a long number and W for many short ones. The digits are the highest
+// that there are, so that attempts are rejected.
+fn costly(headroom: draws.Headroom, request: Str, number_length: Size, scale: Size) -> Text {
+  asked = request.replace("N", "5".repeat(number_length)).replace("W", " 1".repeat(scale))
+  forged(headroom, "feed base 7 digits{" 6".repeat(3 * scale)}\ndraw {asked}")
+}
+
+test "whatever is asked, the cost of refusing grows no faster than the text" {
+  headroom = each(1, Int.max_value())
+  request = each(
+    "range 1 to N",
+    "range -N to 1",
+    "range N to N",
+    "flip 1 in N",
+    "flip N in N",
+    "choice N W",
+    "choice W N",
+    "choice W",
+  )
+
+  // The number either stays as it is, or grows with the rest of the text.
+  (short, long) = each((99, 99), (1000, 4000))
+  expect cost_of_refusing(costly(headroom, request, long, 4000))
+    < 5 * cost_of_refusing(costly(headroom, request, short, 1000))
+}
