@@ -9,6 +9,7 @@ pub module
 part replay, proofs/replay
 
 import big { Integer }
+import system
 import ./digits
 import ./figures
 import ./history { Draw, Entry, reservoir_after, results_in }

@@ -10,6 +10,7 @@ pub type Fault =
   | unreadable  // The line isn't a headroom, a feed, a draw or an end, where one was due.
   | bad_digits(BadDigits)
   | bad_request(BadRequest)
+  | number_too_long(Size)  // This is the limit that it's over.
   | pool_too_small
   | differs(Text)  // This is what the line should say.
   | cut_short
@@ -21,6 +22,7 @@ BadTranscript is Shown {
       :unreadable => "this can't be read"
       :bad_digits(problem) => "{problem}"
       :bad_request(problem) => "{problem}"
+      :number_too_long(limit) => "a number is longer than max_number_length, which is {limit}"
       :pool_too_small => "too few digits have been fed to attempt this draw"
       :differs(expected) => "this should say \"{expected}\""
       :cut_short => "the transcript stops before its last line"
@@ -34,10 +36,16 @@ BadTranscript is Shown {
 // Makes a transcript's draws again, and checks each line of its working. It returns the pool as it
 // stood at the end, with its results and figures, and ready for more draws. Blank lines and the
 // amount of white space don't matter.
-pub fn replay(text: Str) -> Pool fails BadTranscript {
-  // Any pool's transcript is accepted, and gives back that very pool.
+//
+// Time and memory grow with the text's length times that of the longest number in its requests. So
+// for a stranger's text, pass the most characters that such a number may have.
+pub fn replay(text: Str, max_number_length: Size = system.default_decode_limit) -> Pool
+    fails BadTranscript {
+  // Any pool's transcript is accepted, if it's within the limit, and gives back that very pool.
   claim every original: Pool {
-    if without_blanks(text.lines()) == original.lines() { succeeds and identical(result, original) }
+    if without_blanks(text.lines()) == original.lines() and original.fits(max_number_length) {
+      succeeds and identical(result, original)
+    }
   }
 
   // It accepts only what is, word for word, the transcript of the pool that it returns.
@@ -64,18 +72,22 @@ pub fn replay(text: Str) -> Pool fails BadTranscript {
 
     // If the text is some pool's transcript, this pool keeps in step with that one.
     invariant every original: Pool {
-      if reader.expected() == original.lines() { pool.is_on_the_way_to(original) }
+      if reader.expected() == original.lines() and original.fits(max_number_length) {
+        pool.is_on_the_way_to(original)
+      }
     }
 
     prove every original: Pool {
-      if reader.expected() == original.lines() { pool.has_next_lines_of(original) }
+      if reader.expected() == original.lines() and original.fits(max_number_length) {
+        pool.has_next_lines_of(original)
+      }
     } by {
       pool.next_lines_follow(original)
     }
 
     words = reader.peek()
     if words.first() == "end" { break }
-    entry = pool.repeat(words) catch fault { fail reader.error(fault) }
+    entry = pool.repeat(words, max_number_length) catch fault { fail reader.error(fault) }
     writer.entry(entry, edit reader)
   }
 
@@ -88,11 +100,13 @@ pub fn replay(text: Str) -> Pool fails BadTranscript {
 }
 
 // Does what a line that begins an entry says, and returns the entry that this made.
-fn Pool.repeat(edit self, words: [Str]) -> Entry fails Fault {
+fn Pool.repeat(edit self, words: [Str], limit: Size) -> Entry fails Fault {
   claim if succeeds { @history == old @history + [result] }
   claim @reservoir.headroom == old @reservoir.headroom
   claim every entry: Entry {
-    if words == wording.heading_words(entry) and (old self).could_make(entry) {
+    if words == wording.heading_words(entry)
+        and (old self).could_make(entry)
+        and entry_fits(entry, limit) {
       succeeds and result == entry
     }
   }
@@ -101,7 +115,7 @@ fn Pool.repeat(edit self, words: [Str]) -> Entry fails Fault {
   match words {
     ["feed", "base", base, "digits", ..] => @feed(read_digits(base, words[4..]))
     ["draw", ..] => {
-      request = read_request(words[1..])
+      request = read_request(words[1..], limit)
 
       // A draw that was rejected and ran short has an entry too.
       _ = @draw(request) catch _ {}
@@ -133,15 +147,18 @@ fn read_digits(base: Str, values: [Str]) -> Digits fails Fault {
   }
 }
 
-fn read_request(words: [Str]) -> Request fails Fault {
+fn read_request(words: [Str], limit: Size) -> Request fails Fault {
   claim every request: Request {
-    if words == wording.question_word_list(request.question) { succeeds and result == request }
+    if words == wording.question_word_list(request.question)
+        and question_fits(request.question, limit) {
+      succeeds and result == request
+    }
   }
 
   question: Question = match words {
-    ["range", low, "to", high] => :range(read_integer(low), read_integer(high))
-    ["choice", ..] => :choice(words[1..].map(weight => read_integer(weight)))
-    ["flip", heads, "in", out_of] => :flip(read_integer(heads), read_integer(out_of))
+    ["range", low, "to", high] => :range(read_integer(low, limit), read_integer(high, limit))
+    ["choice", ..] => :choice(words[1..].map(weight => read_integer(weight, limit)))
+    ["flip", heads, "in", out_of] => :flip(read_integer(heads, limit), read_integer(out_of, limit))
     else => fail :unreadable
   }
 
@@ -156,13 +173,13 @@ fn read_int(word: Str) -> Int fails Fault {
   word.to_int() else fail :unreadable
 }
 
-// A request's numbers may be of any size, so a transcript's may too.
-fn read_integer(word: Str) -> Integer fails Fault {
+fn read_integer(word: Str, limit: Size) -> Integer fails Fault {
   claim every number: Integer {
-    if word == "{number.value()}" { succeeds and result == number }
+    if word == "{number.value()}" and number_fits(number, limit) { succeeds and result == number }
   }
 
-  Integer.parse_decimal(word, max_digits: word.size) else fail :unreadable
+  if word.size > limit { fail :number_too_long(limit) }
+  Integer.parse_decimal(word, max_digits: limit) else fail :unreadable
 }
 
 // The lines before `at` have been matched, word for word, with those that the writer put.
@@ -209,3 +226,24 @@ Reader is Page {
 }
 
 fn Reader.error(self, take fault: Fault) -> BadTranscript { BadTranscript { line: @at + 1, fault } }
+
+// The claims are written in terms of these definitions.
+
+spec fn Pool.fits(self, limit: Int) -> Bool {
+  every entry in @history { entry_fits(entry, limit) }
+}
+
+spec fn entry_fits(entry: Entry, limit: Int) -> Bool {
+  if entry is :drew(draw) { question_fits(draw.request.question, limit) } else { true }
+}
+
+spec fn question_fits(question: Question, limit: Int) -> Bool {
+  match question {
+    :range(a, b) | :flip(a, b) => number_fits(a, limit) and number_fits(b, limit)
+    :choice(weights) => every weight in weights { number_fits(weight, limit) }
+  }
+}
+
+spec fn number_fits(number: Integer, limit: Int) -> Bool {
+  limit == system.no_limit or "{number.value()}".size <= limit
+}

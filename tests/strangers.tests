@@ -1,13 +1,13 @@
 // Replays transcripts that were written to use up a checker's memory.
 
-import draws { BadTranscript, Pool }
+import draws { BadTranscript, Digits, Pool, Request }
 import sim
 
 // Follows README.md's advice, with room for the transcript of a thousand dice.
 fn replay_strangers(text: Str) -> Pool {
   require text.size <= 300_000
 
-  draws.replay(text)
+  draws.replay(text, max_number_length: 100)
 }
 
 fn forged(headroom: draws.Headroom, entries: Str) -> Text {
@@ -48,4 +48,21 @@ test "whatever is asked, the cost of refusing grows no faster than the text" {
   (short, long) = each((99, 99), (1000, 4000))
   expect cost_of_refusing(costly(headroom, request, long, 4000))
     < 5 * cost_of_refusing(costly(headroom, request, short, 1000))
+}
+
+test "a request's number may be as long as the limit, and no longer" {
+  request = each(
+    Request.range(-999, 0),
+    Request.range(0, 1000),
+    Request.flip(1, 1000),
+    Request.choice([1, 1000, 1]),
+  )
+
+  // The limit isn't on the base, the digit or the working, which are all longer.
+  var pool = Pool.new()
+  pool.feed(Digits.of(1_000_000, [123_456]))
+  outcome = pool.draw(request)
+  expect draws.replay(pool.transcript(), max_number_length: 4).results() == [outcome]
+  expect draws.replay(pool.transcript(), max_number_length: 3) fails refusal
+    and "{refusal}" == "line 9: a number is longer than max_number_length, which is 3"
 }
