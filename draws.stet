@@ -266,10 +266,9 @@ spec fn Pool.lacks(self, request: Request, need: NeedMore) -> Bool {
 spec fn Pool.new_draw(self, before: Pool, request: Request) -> Draw? {
   :drew(draw) = try @history.last() else return none
   is_only_change = @history[..@history.size - 1] == before.history
-    and @reservoir.digits == before.reservoir.digits
-    and @reservoir.headroom == before.reservoir.headroom
     and draw.request == request
     and reservoir.is_draw(draw.attempts, before.reservoir, @reservoir, request.odds)
+    and reservoir.takes_just_enough(draw.attempts, before.reservoir, @reservoir, request.odds)
   if is_only_change { draw } else { none }
 }
 

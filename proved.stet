@@ -1,12 +1,14 @@
 // Laws that compare calls. This file is only here for its proofs, and users can't import it.
-// `is_cut` is what `Leftover.cut` claims that it does, and `is_draw` is the same for a pool's
-// draws.
+// `is_cut` is what `Leftover.cut` claims that it does, and `is_draw` and `takes_just_enough` are
+// the same for a pool's draws.
 
 import ./digits { Digit }
 import ./draws { Pool }
 import ./leftover { Cut, Leftover, is_cut }
 import ./odds { Odds }
-import ./reservoir { Attempt, Reservoir, is_draw, number, shares_of, span, winner_of }
+import ./reservoir {
+  Attempt, Reservoir, is_draw, number, shares_of, span, stops_of, takes_just_enough, winner_of,
+}
 
 // A replay accepts any pool's transcript, and gives the same results. It even gives the same pool,
 // so the figures and all later draws agree too.
@@ -155,6 +157,7 @@ pub proof fn layout_ignores_values(size: Int, a: [Digit], b: [Digit], tickets: I
   require have_same_bases(a, b)
   decreases (a.size, size)
   claim shares_of(size, a, tickets, headroom) == shares_of(size, b, tickets, headroom)
+  claim stops_of(size, a, tickets, headroom) == stops_of(size, b, tickets, headroom)
 
   digits_are_one_to_one(a, b)
   if size < 1 or tickets < 1 { return }
@@ -165,6 +168,48 @@ pub proof fn layout_ignores_values(size: Int, a: [Digit], b: [Digit], tickets: I
   if size >= tickets {
     layout_ignores_values(size % tickets, a, b, tickets, headroom)
   }
+}
+
+// Take two pools that differ only in their values, and whose draws looked the same to a user. They
+// still differ only in their values. So the next draw lays both out alike, and so on for a series.
+pub proof fn draws_keep_pools_alike(a: Step, b: Step, odds: Odds) {
+  require a.is_draw_at(odds), b.is_draw_at(odds), are_alike(a.before, b.before)
+  require a.attempts.size == b.attempts.size, winner_of(a.attempts) == winner_of(b.attempts)
+
+  claim are_alike(a.after, b.after)
+
+  (waiting, others) = (a.before.digits[a.before.used..], b.before.digits[b.before.used..])
+  size = a.before.leftover.size.value()
+  layout_ignores_values(size, waiting, others, odds.tickets.value(), a.before.headroom)
+  digits_are_one_to_one(waiting, others)
+  prove a.before.shares(odds) == b.before.shares(odds)
+  prove a.before.stops(odds) == b.before.stops(odds)
+  prove a.before.whole_size() == b.before.whole_size()
+  prove a.after.whole_size() == b.after.whole_size() by { cases winner_of(a.attempts) is none }
+
+  taken = a.after.used - a.before.used
+  prove 0 <= taken <= waiting.size and taken == b.after.used - b.before.used
+  prove a.after.digits[a.after.used..] == waiting[taken..]
+  prove b.after.digits[b.after.used..] == others[taken..]
+  rest_is_alike(
+    waiting,
+    others,
+    taken,
+    a.after.leftover.size.value(),
+    b.after.leftover.size.value(),
+  )
+}
+
+pub data Step { before: Reservoir, attempts: List<Attempt>, after: Reservoir }
+
+spec fn Step.is_draw_at(self, odds: Odds) -> Bool {
+  is_draw(@attempts, @before, @after, odds) and takes_just_enough(@attempts, @before, @after, odds)
+}
+
+spec fn are_alike(a: Reservoir, b: Reservoir) -> Bool {
+  a.headroom == b.headroom
+    and a.leftover.size.value() == b.leftover.size.value()
+    and have_same_bases(a.digits[a.used..], b.digits[b.used..])
 }
 
 // Different digits make different numbers, so fair digits make a fair whole value.
@@ -178,6 +223,14 @@ pub proof fn digits_are_one_to_one(a: [Digit], b: [Digit]) {
 
 spec fn have_same_bases(a: [Digit], b: [Digit]) -> Bool {
   a.size == b.size and every at in 0..a.size { a[at].base == b[at].base }
+}
+
+proof fn rest_is_alike(a: [Digit], b: [Digit], taken: Int, a_size: Int, b_size: Int) {
+  require have_same_bases(a, b), 0 <= taken <= a.size
+  require a_size * span(a[taken..]) == b_size * span(b[taken..])
+  claim a_size == b_size and have_same_bases(a[taken..], b[taken..])
+
+  digits_are_one_to_one(a[taken..], b[taken..])
 }
 
 proof fn shares_leave_little(size: Int, digits: [Digit], tickets: Int, headroom: Int) {

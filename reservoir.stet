@@ -39,6 +39,7 @@ pub fn Reservoir.feed(edit self, digits: Digits) {
 // Makes attempts until one has a winner, or too little is left for another.
 pub fn Reservoir.draw(edit self, odds: Odds) -> List<Attempt> {
   claim is_draw(result, old self, self, odds)
+  claim takes_just_enough(result, old self, self, odds)
   claim @digits == old @digits and @used >= old @used and @headroom == old @headroom
   claim result.is_empty() == ((old self).whole_size() < odds.tickets.value())
   claim if result.is_empty() { identical(self, old self) }
@@ -51,6 +52,11 @@ pub fn Reservoir.draw(edit self, odds: Odds) -> List<Attempt> {
       == odds.tickets.value() * all[..attempts.size].sum() + @whole_value()
     invariant (old self).whole_size()
       == odds.tickets.value() * all[..attempts.size].sum() + @whole_size()
+
+    invariant @stops(odds) == (old self).stops(odds)[attempts.size..]
+    invariant if not attempts.is_empty() {
+      @digits.size - @used == (old self).stops(odds)[attempts.size - 1]
+    }
 
     // Only the last attempt can win.
     invariant every attempt in attempts { attempt.cut.winner is none }
@@ -87,8 +93,14 @@ fn Reservoir.attempt(edit self, odds: Odds) -> Attempt? {
       and @shares(odds) == shares[1..]
   }
 
+  claim if result is some(attempt) {
+    @digits.size - @used == (old self).stops(odds)[0]
+      and (attempt.cut.winner is not none or @stops(odds) == (old self).stops(odds)[1..])
+  }
+
   (pool, used) = @topped_up(odds)
   if pool.size.compare(odds.tickets) < 0 { return none }
+  prove shares[0] == pool.size.value() / tickets * span(@digits[used..])
   attempt = Attempt { taken: copy @digits[@used..used], cut: pool.cut(odds) }
   @leftover = attempt.cut.kept
   @used = used
@@ -177,11 +189,31 @@ pub spec fn shares_of(size: Int, digits: [Digit], tickets: Int, headroom: Int) -
   [size / tickets * span(digits)] + shares_of(size % tickets, digits, tickets, headroom)
 }
 
+// Lists how many digits are still waiting at each of those attempts.
+pub spec fn Reservoir.stops(self, odds: Odds) -> [Int] {
+  stops_of(@leftover.size.value(), @digits[@used..], odds.tickets.value(), @headroom)
+}
+
+pub spec fn stops_of(size: Int, digits: [Digit], tickets: Int, headroom: Int) -> [Int] {
+  decreases (digits.size, size)
+  claim result.size == shares_of(size, digits, tickets, headroom).size
+  claim every waiting in result { 0 <= waiting <= digits.size }
+
+  if size < 1 or tickets < 1 { return [] }
+  if not digits.is_empty() and is_short(size, tickets, headroom) {
+    return stops_of(size * digits[0].base, digits[1..], tickets, headroom)
+  }
+
+  if size < tickets { return [] }
+  [digits.size] + stops_of(size % tickets, digits, tickets, headroom)
+}
+
 // Whether a leftover and some waiting digits are this reservoir's, with a few more mixed in.
 spec fn Reservoir.is_same_as(self, pool: Leftover, waiting: [Digit], odds: Odds) -> Bool {
   pool.value.value() * span(waiting) + number(waiting) == @whole_value()
     and pool.size.value() * span(waiting) == @whole_size()
     and shares_of(pool.size.value(), waiting, odds.tickets.value(), @headroom) == @shares(odds)
+    and stops_of(pool.size.value(), waiting, odds.tickets.value(), @headroom) == @stops(odds)
 }
 
 // The whole values are laid out in stretches: one for each outcome in the first attempt, the same
@@ -202,6 +234,26 @@ pub spec fn is_draw(attempts: [Attempt], before: Reservoir, after: Reservoir, od
       and before.whole_size() == tickets * shares.sum() + after.whole_size()
       and after.whole_size() < tickets
   }
+}
+
+// Whether a draw took just the digits that its attempts called for. Taking another wouldn't change
+// the whole value, but it would change the next draw's stretches.
+pub spec fn takes_just_enough(
+  attempts: [Attempt],
+  before: Reservoir,
+  after: Reservoir,
+  odds: Odds,
+) -> Bool {
+  stops = before.stops(odds)
+  after.digits == before.digits
+    and after.headroom == before.headroom
+    and attempts.size <= stops.size
+    and (winner_of(attempts) is not none or attempts.size == stops.size)
+    and if attempts.is_empty() {
+      after.used == before.used
+    } else {
+      after.digits.size - after.used == stops[attempts.size - 1]
+    }
 }
 
 pub spec fn winner_of(attempts: [Attempt]) -> Block? {
