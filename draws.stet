@@ -184,6 +184,15 @@ pub fn Pool.draw_series(edit self, requests: [Request], edit results: List<Outco
     results.size < requests.size and @lacks(requests[results.size], need)
   }
 
+  // Nothing else happens to the pool, apart from the attempts of a request that ran short.
+  claim @reservoir.headroom == old @reservoir.headroom
+  claim if @history.size - (old @history).size != results.size - start {
+    fails
+      and @history.size - (old @history).size == results.size - start + 1
+      and @history[@history.size - 1] is :drew(draw)
+      and draw.request == requests[results.size]
+  }
+
   for at, request in requests[results.size..] {
     invariant results.size == start + at and @history.size == (old @history).size + at
     invariant are_answers(@history[(old @history).size..], requests[start..], results[start..])
