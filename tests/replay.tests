@@ -79,3 +79,28 @@ test "a refusal names the line and what's wrong with it" {
   expect refusal("{worked}result 4: heads") == "line 44: the transcript has already ended"
   expect refusal("") == "line 1: the transcript stops before its last line"
 }
+
+fn words_of(text: Str) -> List<Text> {
+  text.lines().filter(line => not line.is_blank()).map(line => line.words().list().join(" "))
+}
+
+type Damage = number(Int) | long_number(i128) | text(Text)
+
+test "a damaged transcript is refused, unless it's still true" (changes: List<(u16, Damage)>) {
+  var words = worked.replace("\n", " \n ").split(' ').map(word => "{word}")
+  for (at, damage) in changes {
+    words[at % words.size] = match damage {
+      :number(number) => "{number}"
+      :long_number(number) => "{number}"
+      :text(text) => text
+    }
+
+    damaged = words.join(" ")
+    pool = draws.replay(damaged) catch BadTranscript(refused) {
+      expect 1 <= refused.line <= damaged.lines().size + 1
+      continue
+    }
+
+    expect words_of(pool.transcript()) == words_of(damaged)
+  }
+}
