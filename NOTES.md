@@ -5,6 +5,11 @@
   the fact that it was rejected, which is worth some bits. We take the spec to mean that a request
   that can't be attempted changes nothing, and that a rejected attempt keeps all of its remainder.
   The figures report that cost as lost.
+- Should an alphabet be allowed white space? It is, so that one can be the letters and a space. But
+  then `"H T"`, or `"HT"` with a line break after it, is base 3, and a fair coin gives unfair draws
+  with no warning. The alternative is to refuse it.
+- Should a replay limit the length of numbers by default? It doesn't, so that every transcript
+  replays. But a checker who doesn't set `max_number_length` can be made to run out of memory.
 
 ## Rules that must always hold
 1. With fair digits, each outcome has exactly the odds that I asked for.
@@ -27,5 +32,6 @@
 - An alphabet is refused if it has an invisible character other than white space, or a symbol that's
   made of several characters, as flags and some other emoji are.
 - A request that was refused, or was too large to attempt, isn't in the transcript.
-- A replay ignores blank lines and the amount of white space. Every word has to match, so the
-  transcript's wording is a format, and changing it makes older transcripts fail.
+- A replay ignores blank lines and the amount of ASCII white space, but not a no-break space in a
+  line. Every word has to match, so the transcript's wording is a format, and changing it makes
+  older transcripts fail.
