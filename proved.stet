@@ -181,16 +181,12 @@ pub proof fn draws_keep_pools_alike(a: Step, b: Step, odds: Odds) {
   (waiting, others) = (a.before.digits[a.before.used..], b.before.digits[b.before.used..])
   size = a.before.leftover.size.value()
   layout_ignores_values(size, waiting, others, odds.tickets.value(), a.before.headroom)
-  digits_are_one_to_one(waiting, others)
   prove a.before.shares(odds) == b.before.shares(odds)
   prove a.before.stops(odds) == b.before.stops(odds)
   prove a.before.whole_size() == b.before.whole_size()
-  prove a.after.whole_size() == b.after.whole_size() by { cases winner_of(a.attempts) is none }
+  prove a.after.whole_size() == b.after.whole_size()
 
   taken = a.after.used - a.before.used
-  prove 0 <= taken <= waiting.size and taken == b.after.used - b.before.used
-  prove a.after.digits[a.after.used..] == waiting[taken..]
-  prove b.after.digits[b.after.used..] == others[taken..]
   rest_is_alike(
     waiting,
     others,

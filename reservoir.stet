@@ -54,9 +54,6 @@ pub fn Reservoir.draw(edit self, odds: Odds) -> List<Attempt> {
       == odds.tickets.value() * all[..attempts.size].sum() + @whole_size()
 
     invariant @stops(odds) == (old self).stops(odds)[attempts.size..]
-    invariant if not attempts.is_empty() {
-      @digits.size - @used == (old self).stops(odds)[attempts.size - 1]
-    }
 
     // Only the last attempt can win.
     invariant every attempt in attempts { attempt.cut.winner is none }
