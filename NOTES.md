@@ -1,15 +1,9 @@
 # Notes
 
 ## Open questions
-- The spec says that a pool that's too small "loses nothing". An attempt that's rejected can't keep
-  the fact that it was rejected, which is worth some bits. We take the spec to mean that a request
-  that can't be attempted changes nothing, and that a rejected attempt keeps all of its remainder.
-  The figures report that cost as lost.
 - Should an alphabet be allowed white space? It is, so that one can be the letters and a space. But
   then `"H T"`, or `"HT"` with a line break after it, is base 3, and a fair coin gives unfair draws
   with no warning. The alternative is to refuse it.
-- Should a replay limit the length of numbers by default? It doesn't, so that every transcript
-  replays. But a checker who doesn't set `max_number_length` can be made to run out of memory.
 
 ## Rules that must always hold
 1. With fair digits, each outcome has exactly the odds that I asked for.
@@ -22,6 +16,8 @@
 6. Every bit that I fed is accounted for, as delivered, lost or still in the pool.
 
 ## Other rules
+- The spec's "loses nothing" means that a request that can't be attempted changes nothing, and that
+  a rejected attempt keeps its whole remainder. The cost of the rejection is reported as lost.
 - A draw goes ahead as soon as the pool has as many values as it has tickets. Headroom never makes
   it ask for more. So the same digits may give other results if they're fed at other times.
 - A flip needs as many values as its denominator in lowest terms, however few bits it then spends.
@@ -35,3 +31,5 @@
 - A replay ignores blank lines and the amount of ASCII white space, but not a no-break space in a
   line. Every word has to match, so the transcript's wording is a format, and changing it makes
   older transcripts fail.
+- The commas in a transcript's last line, as in "1,000 results", are part of that format.
+- A replay has no limit on numbers unless the caller sets one, since every transcript has to replay.
