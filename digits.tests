@@ -60,6 +60,16 @@ test "each character of an alphabet has to show by itself" {
   expect Digits.spelled("👍👎é하⚀", "⚀하é👎👍") == Digits.of(5, [4, 3, 2, 1, 0])
 }
 
+test "a coin's alphabet with a space, a line break or a NUL isn't read as base 3" {
+  alphabet = each("HT\n", "H T", "H\tT", "H\u{a0}T", "H\u{3000}T", "H\u{0}T", "H\u{7f}T")
+  expect Digits.spelled(alphabet, "HTT") fails _
+}
+
+test "white space in the text is skipped, and a visible separator in an alphabet is a digit" {
+  expect Digits.spelled("HT", "H T\nT\u{a0}H") == Digits.of(2, [0, 1, 1, 0])
+  expect Digits.spelled("H,T", "HTT") == Digits.of(3, [0, 2, 2])
+}
+
 test "a refusal says what's wrong" {
   expect "{BadDigits.bad_digit(0)}" == "item 1 of the input isn't one of its possible values"
   expect "{BadDigits.repeated_symbol('H')}" == "the alphabet has 'H' twice"
