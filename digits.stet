@@ -99,6 +99,11 @@ pub fn Digits.spelled(alphabet: Str, text: Str) -> Digits fails BadDigits {
       and every symbol in symbols { not unicode.is_default_ignorable(symbol) }
   }
 
+  // Nobody tosses a space or a control character, so fair tosses wouldn't be fair digits.
+  claim if succeeds {
+    every symbol in symbols { not symbol.is_space() and unicode.category(symbol) != :control }
+  }
+
   if has_hidden_symbol(alphabet) { fail :hidden_symbol }
   var value_of = Map<Char, Int>()
   for value, symbol in alphabet.char_list() {
