@@ -1,9 +1,7 @@
 # Notes
 
 ## Open questions
-- Should an alphabet be allowed white space? It is, so that one can be the letters and a space. But
-  then `"H T"`, or `"HT"` with a line break after it, is base 3, and a fair coin gives unfair draws
-  with no warning. The alternative is to refuse it.
+None.
 
 ## Rules that must always hold
 1. With fair digits, each outcome has exactly the odds that I asked for.
@@ -14,6 +12,7 @@
    costs me nothing.
 5. Replaying a transcript gives the same results, and one whose working is wrong is refused.
 6. Every bit that I fed is accounted for, as delivered, lost or still in the pool.
+7. No white space or control character is ever a digit of an alphabet.
 
 ## Other rules
 - The spec's "loses nothing" means that a request that can't be attempted changes nothing, and that
@@ -25,8 +24,8 @@
 - Efficiency is the bits delivered over the bits delivered and lost. Those still in the pool don't
   count against it, and it's none until some are spent.
 - Digits with one bad item are refused as a whole. A base has to be at least 2.
-- An alphabet is refused if it has an invisible character other than white space, or a symbol that's
-  made of several characters, as flags and some other emoji are.
+- An alphabet is refused if it has an invisible character, or a symbol that's made of
+  several characters, as flags and some other emoji are.
 - A request that was refused, or was too large to attempt, isn't in the transcript.
 - A replay ignores blank lines and the amount of ASCII white space, but not a no-break space in a
   line. Every word has to match, so the transcript's wording is a format, and changing it makes

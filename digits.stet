@@ -15,6 +15,7 @@ pub type BadDigits =
   | base_too_small(Int)
   | base_needs_alphabet(Int)
   | repeated_symbol(Char)
+  | space_or_control(Char)
   | hidden_symbol
   | bad_digit(Size)
 
@@ -24,6 +25,8 @@ BadDigits is Shown {
       :base_too_small(base) => "a base has to be at least 2, and this one is {base}"
       :base_needs_alphabet(base) => "base {base} is over 36, so its text needs an alphabet"
       :repeated_symbol(symbol) => "the alphabet has '{symbol}' twice"
+      :space_or_control(symbol) =>
+        "the alphabet has white space or a control character, U+{Int(symbol).hex(4).upper_ascii()}"
       :hidden_symbol =>
         "the alphabet has a character that's invisible, or is part of another symbol"
       :bad_digit(position) => "item {position + 1} of the input isn't one of its possible values"
@@ -79,13 +82,15 @@ pub fn Digits.parse(base: Int, text: Str) -> Digits fails BadDigits {
 }
 
 // Reads text whose digits are the characters of `alphabet`, such as "HT", the first of which is 0.
-// Case matters. White space is skipped, unless the alphabet has it.
+// Case matters. White space in the text is skipped. An alphabet can't have white space or a control
+// character, but a visible separator, as in "H,T", is a digit like any other.
 pub fn Digits.spelled(alphabet: Str, text: Str) -> Digits fails BadDigits {
   spec symbols = alphabet.char_list()
 
   claim succeeds
     == (symbols.size >= 2
       and has_no_repeats(symbols)
+      and not symbols.any(symbol => is_space_or_control(symbol))
       and not has_hidden_symbol(alphabet)
       and every symbol in text.char_list() { symbols.has(symbol) or symbol.is_space() })
   claim if succeeds {
@@ -101,7 +106,13 @@ pub fn Digits.spelled(alphabet: Str, text: Str) -> Digits fails BadDigits {
 
   // Nobody tosses a space or a control character, so fair tosses wouldn't be fair digits.
   claim if succeeds {
-    every symbol in symbols { not symbol.is_space() and unicode.category(symbol) != :control }
+    every symbol in symbols {
+      not symbol.is_space() and unicode.category(symbol) != :control
+    }
+  }
+
+  for symbol in alphabet.char_list() {
+    if symbol.is_space() or unicode.category(symbol) is :control { fail :space_or_control(symbol) }
   }
 
   if has_hidden_symbol(alphabet) { fail :hidden_symbol }
@@ -166,6 +177,10 @@ spec fn digit_in(base: Int, symbol: Char) -> Int? {
   }
 
   if value < base { value } else { none }
+}
+
+spec fn is_space_or_control(symbol: Char) -> Bool {
+  symbol.is_space() or unicode.category(symbol) is :control
 }
 
 spec fn has_no_repeats(symbols: [Char]) -> Bool {

@@ -45,7 +45,7 @@ test "text may have either case and white space, and keeps its leading zeros" {
 
 test "an alphabet needn't be ASCII, but can't have a character twice" {
   expect Digits.spelled("HT", "HT TH") == Digits.of(2, [0, 1, 1, 0])
-  expect Digits.spelled("♠♥ ", "♥ ♠") == Digits.of(3, [1, 2, 0])
+  expect Digits.spelled("♠♥♦", "♥♦♠") == Digits.of(3, [1, 2, 0])
   expect Digits.spelled("♠♥", "♥♥h") fails :bad_digit(2)
   expect Digits.spelled("HTH", "T") fails :repeated_symbol('H')
 }
@@ -55,14 +55,30 @@ test "a check mark that's two characters isn't read as two digits" {
 }
 
 test "each character of an alphabet has to show by itself" {
-  hidden = each("🇫🇷", "👍🏽", "e\u{301}", "\u{1112}\u{1161}", "\u{feff}", "\u{200b}", "\r\n")
+  hidden = each("🇫🇷", "👍🏽", "e\u{301}", "\u{1112}\u{1161}", "\u{feff}", "\u{200b}")
   expect Digits.spelled(each("{hidden}HT", "H{hidden}T", "HT{hidden}"), "HT") fails :hidden_symbol
   expect Digits.spelled("👍👎é하⚀", "⚀하é👎👍") == Digits.of(5, [4, 3, 2, 1, 0])
 }
 
 test "a coin's alphabet with a space, a line break or a NUL isn't read as base 3" {
   alphabet = each("HT\n", "H T", "H\tT", "H\u{a0}T", "H\u{3000}T", "H\u{0}T", "H\u{7f}T")
-  expect Digits.spelled(alphabet, "HTT") fails _
+  expect Digits.spelled(alphabet, "HTT") fails :space_or_control(_)
+}
+
+test "every white space or control character is refused, wherever it is in an alphabet" {
+  for code in 0..=0x3000 {
+    is_control = code is 0..=0x1f | 0x7f..=0x9f
+    is_separator =
+      code is 0x20 | 0xa0 | 0x1680 | 0x2000..=0x200a | 0x2028 | 0x2029 | 0x202f | 0x205f | 0x3000
+    if not is_control and not is_separator { continue }
+
+    stray = Char.of(u32(code)) else panic("these are all characters")
+    for alphabet in ["{stray}HT", "H{stray}T", "HT{stray}"] {
+      expect Digits.spelled(alphabet, "HTT") fails :space_or_control(named) and named == stray
+    }
+  }
+
+  expect Digits.spelled(each("\r\nHT", "H\r\nT", "HT\r\n"), "HT") fails :space_or_control('\r')
 }
 
 test "white space in the text is skipped, and a visible separator in an alphabet is a digit" {
@@ -73,4 +89,6 @@ test "white space in the text is skipped, and a visible separator in an alphabet
 test "a refusal says what's wrong" {
   expect "{BadDigits.bad_digit(0)}" == "item 1 of the input isn't one of its possible values"
   expect "{BadDigits.repeated_symbol('H')}" == "the alphabet has 'H' twice"
+  expect "{BadDigits.space_or_control('\u{a0}')}"
+    == "the alphabet has white space or a control character, U+00A0"
 }
