@@ -3,7 +3,7 @@ import draws { BadTranscript, Digits, Headroom, Pool, Request }
 import ./sessions { Step }
 import ./transcript { worked }
 
-fn refusal(text: Str) -> Text {
+pub fn refusal(text: Str) -> Text {
   _ = draws.replay(text) catch e { return "{e}" }
   "accepted"
 }
