@@ -13,6 +13,8 @@ None.
 5. Replaying a transcript gives the same results, and one whose working is wrong is refused.
 6. Every bit that I fed is accounted for, as delivered, lost or still in the pool.
 7. No white space or control character is ever a digit of an alphabet.
+8. The kind of space between a transcript's words never changes whether it's accepted, or its
+   results.
 
 ## Other rules
 - The spec's "loses nothing" means that a request that can't be attempted changes nothing, and that
@@ -27,8 +29,9 @@ None.
 - An alphabet is refused if it has an invisible character, or a symbol that's made of
   several characters, as flags and some other emoji are.
 - A request that was refused, or was too large to attempt, isn't in the transcript.
-- A replay ignores blank lines and the amount of ASCII white space, but not a no-break space in a
-  line. Every word has to match, so the transcript's wording is a format, and changing it makes
-  older transcripts fail.
+- A replay ignores blank lines, and the kind and amount of Unicode white space within a line. Only
+  LF or CR LF ends a line, and a zero-width space doesn't part words.
+- A transcript is written with ordinary spaces. Every word has to match, so its wording is a format,
+  and changing it makes older transcripts fail.
 - The commas in a transcript's last line, as in "1,000 results", are part of that format.
 - A replay has no limit on numbers unless the caller sets one, since every transcript has to replay.

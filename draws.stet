@@ -13,7 +13,7 @@ import system
 import ./digits
 import ./figures
 import ./history { Draw, Entry, reservoir_after, results_in }
-import ./lines { without_blanks, words_of }
+import ./lines { plainly_spaced, with_plain_spaces, without_blanks, words_of, words_read_from }
 import ./page { Page }
 import ./request { is_possible, position_of }
 import ./reservoir { Reservoir }
@@ -295,3 +295,5 @@ spec fn Pool.is_short_with(self, count: Int, base: Int, request: Request) -> Boo
 
 // The lines of a pool's transcript, apart from the blank ones.
 spec fn Pool.lines(self) -> [List<u8>] { wording.lines_of(@history, @reservoir) }
+
+spec fn Pool.words(self) -> [List<List<u8>>] { words_of(@lines()) }

@@ -1,4 +1,39 @@
-// What the proofs need to know about splitting text into lines and words.
+// How a replay reads a line's spaces, and what the proofs need to know about splitting text into
+// lines and words.
+
+import unicode
+
+// Returns the line with an ordinary space for each white space character.
+pub fn with_plain_spaces(line: Str) -> Text {
+  claim result == plainly_spaced(line)
+
+  // Most lines have only ordinary spaces, and needn't be decoded.
+  if line.bytes.all(byte => ' ' <= byte <= '~') {
+    proof printable_is_plainly_spaced(line)
+    return line
+  }
+
+  plain =
+    Text.from_chars(line.char_list().map(symbol => if symbol.is_space() { ' ' } else { symbol }))
+  proof unicode.utf8_round_trips_text(plain)
+  plain
+}
+
+pub spec fn plainly_spaced(line: [u8]) -> [u8] {
+  opaque
+  unicode.utf8_of_chars(utf8_chars(line).map(n => if is_white_space(n) { 0x20 } else { n }))
+}
+
+// Unicode's White_Space property.
+spec fn is_white_space(n: Int) -> Bool {
+  n is 0x9..=0xd | 0x20 | 0x85 | 0xa0 | 0x1680 | 0x2000..=0x200a
+    or n is 0x2028 | 0x2029 | 0x202f | 0x205f | 0x3000
+}
+
+// The words of each line that isn't blank, whatever white space parts them.
+pub spec fn words_read_from(lines: [List<u8>]) -> [List<List<u8>>] {
+  without_blanks(lines).map(line => plainly_spaced(line).word_list())
+}
 
 pub spec fn is_blank(line: [u8]) -> Bool {
   every n in utf8_chars(line) { is_blank_char(n) }
@@ -8,6 +43,7 @@ pub spec fn without_blanks(lines: [List<u8>]) -> [List<u8>] {
   lines.filter(line => not is_blank(line))
 }
 
+// The words of lines that were written with ordinary spaces.
 pub spec fn words_of(lines: [List<u8>]) -> [List<List<u8>>] { lines.map(line => line.word_list()) }
 
 pub spec fn is_printable(text: [u8]) -> Bool {
@@ -43,6 +79,32 @@ proof fn text_is_not_blank(line: [u8], at: Int) {
   claim not is_blank(line)
 
   if at > 0 { text_is_not_blank(line[1..], at - 1) }
+}
+
+pub proof fn plain_lines_read_back(lines: [List<u8>]) {
+  require are_plain(without_blanks(lines))
+  claim words_read_from(lines) == words_of(without_blanks(lines))
+
+  prove every line in without_blanks(lines) { plainly_spaced(line) == line } by {
+    printable_is_plainly_spaced(line)
+  }
+}
+
+proof fn printable_is_plainly_spaced(line: [u8]) {
+  require is_printable(line)
+  claim plainly_spaced(line) == line
+
+  utf8_ascii(line)
+  printable_decodes_to_printable(line)
+  prove utf8_chars(line).map(n => if is_white_space(n) { 0x20 } else { n }) == utf8_chars(line)
+  unicode.utf8_round_trips_text(line)
+}
+
+proof fn printable_decodes_to_printable(line: [u8]) {
+  require is_printable(line)
+  claim every n in utf8_chars(line) { 0x20 <= n <= 0x7e }
+
+  if not line.is_empty() { printable_decodes_to_printable(line[1..]) }
 }
 
 pub spec fn is_word(text: [u8]) -> Bool {

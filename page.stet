@@ -1,6 +1,6 @@
 // Where a transcript's lines go, one at a time: into a text, or to a replay that compares them.
 
-import ./lines { adding_a_line, are_plain, is_made_of }
+import ./lines { adding_a_line, are_plain, is_made_of, words_of }
 
 pub trait Page {
   type Failure
@@ -8,20 +8,24 @@ pub trait Page {
   // The lines that have been put so far.
   spec written(self) -> [List<u8>]
 
-  // Lines that it's sure to accept, if they come in this order.
-  spec expected(self) -> [List<u8>]
+  // It's sure to accept lines that have these words, if they come in this order.
+  spec expected(self) -> [List<List<u8>>]
 
   put(edit self, line: Str) fails Self.Failure
     claim @expected() == (old self).expected()
     claim if succeeds { @written() == (old self).written() + [line] }
-    claim if ((old self).written() + [line]).is_prefix_of(@expected()) { succeeds }
+    claim if words_of((old self).written() + [line]).is_prefix_of(@expected()) { succeeds }
 }
 
 // Whether a call put just these lines on a page, or else failed at one that wasn't expected.
 pub spec fn has_put<P: Page>(page: P, before: P, added: [List<u8>], succeeded: Bool) -> Bool {
   all = before.written() + added
   page.expected() == before.expected()
-    and if succeeded { page.written() == all } else { not all.is_prefix_of(page.expected()) }
+    and if succeeded {
+      page.written() == all
+    } else {
+      not words_of(all).is_prefix_of(page.expected())
+    }
 }
 
 // A page that accepts every line, and makes a text of them.
@@ -36,7 +40,7 @@ pub fn Sheet.into_text(take self) -> Text { take @text }
 
 pub Sheet is Page {
   spec fn written(self) -> [List<u8>] { @put_lines }
-  spec fn expected(self) -> [List<u8>] { [] }
+  spec fn expected(self) -> [List<List<u8>>] { [] }
 
   fn put(edit self, line: Str) {
     proof if are_plain(@put_lines + [line]) { adding_a_line(@text, @put_lines, line) }

@@ -5,6 +5,7 @@
 import ./digits { Digit }
 import ./draws { Pool }
 import ./leftover { Cut, Leftover, is_cut }
+import ./lines { plain_lines_read_back, words_read_from }
 import ./odds { Odds }
 import ./reservoir {
   Attempt, Reservoir, is_draw, number, shares_of, span, stops_of, takes_just_enough, winner_of,
@@ -15,9 +16,21 @@ import ./reservoir {
 pub fn replaying_gives_the_same_pool(pool: Pool) -> ProofOnly<Bool> fails draws.BadTranscript {
   claim succeeds and result
 
-  again = draws.replay(pool.transcript())
+  text = pool.transcript()
+  proof plain_lines_read_back(text.lines())
+  again = draws.replay(text)
   (results, results_again) = (pool.results(), again.results())
   proof_only(results_again == results and identical(again, pool))
+}
+
+// Two texts with the same words are both refused, or both give the same pool, whatever white space
+// is between those words.
+pub fn spacing_never_matters(text: Str, respaced: Str) -> ProofOnly<Bool> {
+  claim if words_read_from(text.lines()) == words_read_from(respaced.lines()) { result }
+
+  pool: Pool? = draws.replay(text) catch _ { none }
+  again: Pool? = draws.replay(respaced) catch _ { none }
+  proof_only(identical(again, pool))
 }
 
 // Each new value comes from exactly one old value and digit. So if those are fair, it's fair too.

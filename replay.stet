@@ -35,57 +35,59 @@ BadTranscript is Shown {
 
 // Makes a transcript's draws again, and checks each line of its working. It returns the pool as it
 // stood at the end, with its results and figures, and ready for more draws. Blank lines and the
-// amount of white space don't matter.
+// kind and amount of white space within a line don't matter.
 //
 // Time and memory grow with the text's length times that of the longest number in its requests. So
 // for a stranger's text, pass the most characters that such a number may have.
 pub fn replay(text: Str, max_number_length: Size = system.default_decode_limit) -> Pool
     fails BadTranscript {
-  // Any pool's transcript is accepted, if it's within the limit, and gives back that very pool.
+  spec read = words_read_from(text.lines())
+
+  // A text with the words of any pool's transcript is accepted, if it's within the limit, and gives
+  // back that very pool.
   claim every original: Pool {
-    if without_blanks(text.lines()) == original.lines() and original.fits(max_number_length) {
+    if read == original.words() and original.fits(max_number_length) {
       succeeds and identical(result, original)
     }
   }
 
   // It accepts only what is, word for word, the transcript of the pool that it returns.
-  claim if succeeds {
-    words_of(without_blanks(text.lines())) == words_of(result.lines())
-  }
+  claim if succeeds { read == result.words() }
 
   var reader = Reader { lines: text.lines(), at: 0, matched: proof_only([]) }
   var writer = transcript.Writer.new()
   prove every original: Pool {
-    if reader.expected() == original.lines() { original.has_opening() }
+    if read == original.words() { original.has_opening() }
   } by {
     original.opening_comes_first()
   }
 
-  headroom = read_headroom(reader.peek()) else fail reader.error(:unreadable)
+  headroom = read_headroom(reader.peek().words().list()) else fail reader.error(:unreadable)
   transcript.opening(headroom, edit reader)
 
   var pool = Pool.new(headroom)
   loop {
-    invariant reader.expected() == without_blanks(text.lines())
+    invariant reader.expected() == read
     invariant reader.written() == wording.lines_so_far(pool.history, headroom)
     invariant writer.state() == wording.state_after(pool.history)
 
     // If the text is some pool's transcript, this pool keeps in step with that one.
     invariant every original: Pool {
-      if reader.expected() == original.lines() and original.fits(max_number_length) {
+      if read == original.words() and original.fits(max_number_length) {
         pool.is_on_the_way_to(original)
       }
     }
 
     prove every original: Pool {
-      if reader.expected() == original.lines() and original.fits(max_number_length) {
+      if read == original.words() and original.fits(max_number_length) {
         pool.has_next_lines_of(original)
       }
     } by {
       pool.next_lines_follow(original)
     }
 
-    words = reader.peek()
+    line = reader.peek()
+    words = line.words().list()
     if words.first() == "end" { break }
     entry = pool.repeat(words, max_number_length) catch fault { fail reader.error(fault) }
     writer.entry(entry, edit reader)
@@ -95,7 +97,7 @@ pub fn replay(text: Str, max_number_length: Size = system.default_decode_limit) 
   if reader.skip_blank_lines() { fail reader.error(:text_after_end) }
   prove reader.written() == pool.lines()
   prove reader.lines[..reader.at] == reader.lines
-  prove words_of(reader.expected()) == words_of(reader.written())
+  prove reader.expected() == words_of(reader.written())
   pool
 }
 
@@ -184,14 +186,15 @@ fn read_integer(word: Str, limit: Size) -> Integer fails Fault {
 
 // The lines before `at` have been matched, word for word, with those that the writer put.
 type Reader { lines: List<Str>, at: Size, matched: ProofOnly<List<List<u8>>> }
-  claim @at <= @lines.size and words_of(without_blanks(@lines[..@at])) == words_of(@matched)
+  claim @at <= @lines.size and words_read_from(@lines[..@at]) == words_of(@matched)
 
 // Returns false if no other line is left.
 fn Reader.skip_blank_lines(edit self) -> Bool {
   claim @lines == old @lines and @matched == old @matched
   claim result == (@at < @lines.size) and result == (@matched.size < @expected().size)
   claim if result {
-    @lines[@at] == @expected()[@matched.size] and not lines.is_blank(@lines[@at])
+    plainly_spaced(@lines[@at]).word_list() == @expected()[@matched.size]
+      and not lines.is_blank(@lines[@at])
   }
 
   while @at < @lines.size and @lines[@at].is_blank() { @at += 1 }
@@ -199,27 +202,30 @@ fn Reader.skip_blank_lines(edit self) -> Bool {
   @at < @lines.size
 }
 
-// Returns the words of the next line that has any.
-fn Reader.peek(edit self) -> List<Str> fails BadTranscript {
+// Returns the next line that has any words, with ordinary spaces between them. Lines are converted
+// one at a time, so that a long text is never copied whole.
+fn Reader.peek(edit self) -> Text fails BadTranscript {
   claim @lines == old @lines and @matched == old @matched
   claim succeeds == (@matched.size < @expected().size)
-  claim if succeeds { result == @expected()[@matched.size].word_list() }
+  claim if succeeds { result.word_list() == @expected()[@matched.size] }
   claim if succeeds {
-    @at < @lines.size
-      and @lines[@at] == @expected()[@matched.size]
-      and not lines.is_blank(@lines[@at])
+    @at < @lines.size and result == plainly_spaced(@lines[@at]) and not lines.is_blank(@lines[@at])
   }
 
   if not @skip_blank_lines() { fail @error(:cut_short) }
-  @lines[@at].words().list()
+  with_plain_spaces(@lines[@at])
 }
 
 Reader is Page {
   spec fn written(self) -> [List<u8>] { @matched }
-  spec fn expected(self) -> [List<u8>] { without_blanks(@lines) }
+  spec fn expected(self) -> [List<List<u8>>] { words_read_from(@lines) }
 
   fn put(edit self, line: Str) fails BadTranscript {
-    if @peek() != line.words().list() { fail @error(:differs(line.trim())) }
+    next = @peek()
+    if next != line and next.words().list() != line.words().list() {
+      fail @error(:differs(line.trim()))
+    }
+
     @at += 1
     @matched = proof_only(@matched + [line])
   }

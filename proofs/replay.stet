@@ -8,8 +8,8 @@ spec fn Pool.is_on_the_way_to(self, original: Pool) -> Bool {
 }
 
 spec fn Pool.has_opening(self) -> Bool {
-  wording.opening_lines(@reservoir.headroom).is_prefix_of(@lines())
-    and @lines()[0].word_list() == ["headroom", "{@reservoir.headroom}"]
+  words_of(wording.opening_lines(@reservoir.headroom)).is_prefix_of(@words())
+    and @words()[0] == ["headroom", "{@reservoir.headroom}"]
 }
 
 proof fn Pool.opening_comes_first(self) {
@@ -23,17 +23,15 @@ proof fn Pool.opening_comes_first(self) {
 // because the two pools are the same.
 spec fn Pool.has_next_lines_of(self, original: Pool) -> Bool {
   so_far = wording.lines_so_far(@history, @reservoir.headroom)
-  next = original.lines().get(so_far.size) else return false
-  words = next.word_list()
+  words = original.words().get(so_far.size) else return false
   entry = original.history.get(@history.size)
     else return identical(self, original) and words.size > 0 and words[0] == "end"
 
   words == wording.heading_words(entry)
     and words[0] != "end"
     and @could_make(entry)
-    and (so_far + wording.entry_lines(wording.state_after(@history), entry)).is_prefix_of(
-      original.lines()
-    )
+    and words_of(so_far + wording.entry_lines(wording.state_after(@history), entry))
+      .is_prefix_of(original.words())
 }
 
 proof fn Pool.next_lines_follow(self, original: Pool) {
