@@ -1,0 +1,11 @@
+// What a script has used so far.
+
+import unix { Process }
+
+pub const megabyte = 1_000_000
+
+// Returns the most bytes that were ever in use at once.
+pub fn peak_memory() -> Int {
+  :ok(_, _, bytes) = Process.resource_usage() else panic("the host doesn't report its memory")
+  bytes
+}
