@@ -104,3 +104,16 @@ test "the digits that a request wants count those that are waiting" {
   expect pool.digits_wanted(Request.range(1, 4), 6) == 1  // 4 divides 36.
   expect pool.digits_wanted(Request.range(1, 3), 6) == 0
 }
+
+test "requests with the same odds are each recorded as they were asked" {
+  var pool = rolled([3, 1, 4, 6])
+  pool.feed(Digits.spelled("HT", "HTT"))
+  expect pool.choose([1, 2]) == 1 and pool.choose([2, 4]) == 0
+  expect pool.range(1, 2) == 1 and pool.flip(1, 2) and pool.choose([1, 2]) == 0
+
+  text = pool.transcript()
+  expect text.lines().filter_map(line => line.strip_prefix("draw "))
+    == ["choice 1 2", "choice 2 4", "range 1 to 2", "flip 1 in 2", "choice 1 2"]
+  expect text.ends_with("\nend with 5 results, value 3, size 4 and 4 digits waiting\n")
+  expect replay(text).transcript() == text
+}
