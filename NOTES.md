@@ -28,6 +28,8 @@ None.
 - Digits with one bad item are refused as a whole. A base has to be at least 2.
 - An alphabet is refused if it has an invisible character, or a symbol that's made of
   several characters, as flags and some other emoji are.
+- Asking again for what was asked before costs no more lasting memory for a long list than for a
+  short one, even if other requests came between. That goes for a replay too.
 - A request that was refused, or was too large to attempt, isn't in the transcript.
 - A replay ignores blank lines, and the kind and amount of Unicode white space within a line. Only
   LF or CR LF ends a line, and a zero-width space doesn't part words.

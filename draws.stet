@@ -10,6 +10,7 @@ part replay, proofs/replay
 
 import big { Integer }
 import system
+import ./choices { Choices, choices_in }
 import ./digits
 import ./figures
 import ./history { Draw, Entry, reservoir_after, results_in }
@@ -35,9 +36,10 @@ pub type Figures = figures.Figures
 pub const default_headroom: Headroom = 1_000_000
 
 // A pool can't be copied, since both copies would spend the same randomness.
-pub unique type Pool { reservoir: Reservoir, history: List<Entry> }
+pub unique type Pool { reservoir: Reservoir, history: List<Entry>, choices: Choices }
   // The history is complete and true: doing all of it again would lead to this reservoir.
   claim reservoir_after(@history, @reservoir.headroom) == some(@reservoir)
+  claim identical(choices_in(@history), some(@choices))
 
 // The pool and its waiting digits have `size` possible values, and the draw needs at least
 // `needed`.
@@ -75,7 +77,7 @@ pub fn Pool.new(headroom: Headroom = default_headroom) -> Pool {
   claim result.history.is_empty() and result.reservoir.whole_size() == 1
   claim result.reservoir.headroom == headroom
 
-  Pool { reservoir: Reservoir.new(headroom), history: [] }
+  Pool { reservoir: Reservoir.new(headroom), history: [], choices: Choices.new() }
 }
 
 // Adds digits, which wait behind those that were fed before.
@@ -102,9 +104,13 @@ pub fn Pool.draw(edit self, request: Request) -> Outcome fails NeedMore {
   claim if succeeds { is_possible(result, request.question) }
   claim if fails { @reservoir.whole_size() < request.odds.tickets.value() }
 
-  draw = Draw { request, attempts: @reservoir.draw(request.odds) }
+  var draw = Draw { request, attempts: @reservoir.draw(request.odds) }
   outcome = draw.outcome()
-  if not draw.attempts.is_empty() { @history.push(:drew(draw)) }
+  if not draw.attempts.is_empty() {
+    draw.request = @choices.share(request)
+    @history.push(:drew(draw))
+  }
+
   outcome else fail NeedMore {
     size: @reservoir.topped_up(request.odds).0.size,
     needed: request.odds.tickets,

@@ -2,6 +2,7 @@
 
 import big { Integer }
 import ./odds { Block, Odds, are_ints, total }
+import ./packed { PackedWeights, packing_is_one_to_one }
 
 // A request as the user made it.
 pub type Question =
@@ -10,10 +11,19 @@ pub type Question =
   | flip(Integer, Integer)   // The numerator and the denominator of the chance of heads.
 
 // A question that has been checked. Copies share their weights, so one is cheap to draw many times.
-pub type Request { pub readonly question: Frozen<Question>, internal readonly odds: Frozen<Odds> }
+pub type Request {
+  pub readonly question: Frozen<Question>,
+  internal readonly odds: Frozen<Odds>,
+  internal readonly packed: Frozen<PackedWeights>?,  // Only a choice has this.
+}
   claim makes_sense(@question) and has_odds(@question, @odds)
   claim if has_int_weights(@question) { @odds.is_in_lowest_terms() }
   claim @odds.value == odds_of(@question)  // So asking again, as a replay does, makes this request.
+  claim if @question is :choice(weights) {
+    @packed is some(kept) and kept.value == PackedWeights.of(weights) and kept.holds(weights)
+  } else {
+    @packed is none
+  }
 
 // An option is a position in the list of weights, from 0.
 pub type Outcome = number(Integer) | option(Size) | heads | tails
@@ -80,7 +90,15 @@ pub fn Request.of(question: Question) -> Request fails BadRequest {
   claim if succeeds { result.question.value == question }
 
   odds = odds_of(question)
-  Request { question: Frozen.of(question), odds: Frozen.of(odds) }
+  Request {
+    question: Frozen.of(question),
+    odds: Frozen.of(odds),
+    packed: packed_weights_of(question),
+  }
+}
+
+fn packed_weights_of(question: Question) -> Frozen<PackedWeights>? {
+  if question is :choice(weights) { Frozen.of(PackedWeights.of(weights)) } else { none }
 }
 
 fn odds_of(question: Question) -> Odds fails BadRequest {
@@ -102,6 +120,14 @@ fn odds_of(question: Question) -> Odds fails BadRequest {
       Odds.weighted([heads, out_of.sub(heads)])
     }
   }
+}
+
+// For choices, this is a quicker `==`.
+internal fn Request.is_same_choice(self, other: Request) -> Bool {
+  claim result == (@question is :choice(_) and self == other)
+
+  proof if @question is :choice(a) and other.question is :choice(b) { packing_is_one_to_one(a, b) }
+  @packed is not none and @packed == other.packed
 }
 
 // Returns the outcome that holds a block of this request's tickets.

@@ -9,3 +9,8 @@ pub fn peak_memory() -> Int {
   :ok(_, _, bytes) = Process.resource_usage() else panic("the host doesn't report its memory")
   bytes
 }
+
+pub fn cpu_time() -> Duration {
+  :ok(user, system, _) = Process.resource_usage() else panic("the host doesn't report its time")
+  1us * (user + system)
+}

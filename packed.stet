@@ -1,0 +1,52 @@
+// A list of weights in a form that's quick to look up and compare.
+//
+// A prepared request is looked up at each of its draws, and that mustn't take a step for each
+// weight. So the hash is worked out just once, and the weights are in one flat list, which `==`
+// doesn't read if both sides share it.
+
+import big { Integer }
+import splitmix
+
+pub type PackedWeights { pub readonly hash: u64, words: List<u64> }
+
+pub fn PackedWeights.of(weights: [Integer]) -> PackedWeights {
+  claim result.holds(weights)
+
+  var words = List<u64>(), hash: u64 = 0
+  words.reserve(2 * weights.size)
+  for at, weight in weights {
+    invariant words == words_of(weights[..at])
+
+    words.extend(weight.magnitude.limbs)
+    words.push(u64(weight.magnitude.limbs.size))
+  }
+
+  for word in words { hash = splitmix.mix(hash +% splitmix.increment +% word) }
+  PackedWeights { hash, words }
+}
+
+// The claims are written in terms of these definitions.
+
+pub spec fn PackedWeights.holds(self, weights: [Integer]) -> Bool { @words == words_of(weights) }
+
+// Each weight's limbs, and then how many those were.
+spec fn words_of(weights: [Integer]) -> [u64] {
+  last = weights.last() else return []
+  words_of(weights[..weights.size - 1]) + last.magnitude.limbs + [u64(last.magnitude.limbs.size)]
+}
+
+pub proof fn packing_is_one_to_one(a: [Integer], b: [Integer]) {
+  require every weight in a + b { weight.value() >= 0 }
+  claim if words_of(a) == words_of(b) { a == b }
+
+  if words_of(a) == words_of(b) and a.last() is some(a_last) and b.last() is some(b_last) {
+    (a_start, b_start) = (a[..a.size - 1], b[..b.size - 1])
+    prove a_last.magnitude.limbs.size == b_last.magnitude.limbs.size
+    prove words_of(a_start) == words_of(b_start)
+    prove a_last.magnitude.limbs == b_last.magnitude.limbs
+    prove a_last.value() >= 0 and b_last.value() >= 0
+    a_last.equals_by_value(b_last)
+    prove a_last == b_last
+    packing_is_one_to_one(a_start, b_start)
+  }
+}
