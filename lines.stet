@@ -94,9 +94,7 @@ proof fn printable_is_plainly_spaced(line: [u8]) {
   require is_printable(line)
   claim plainly_spaced(line) == line
 
-  utf8_ascii(line)
   printable_decodes_to_printable(line)
-  prove utf8_chars(line).map(n => if is_white_space(n) { 0x20 } else { n }) == utf8_chars(line)
   unicode.utf8_round_trips_text(line)
 }
 

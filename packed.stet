@@ -14,9 +14,7 @@ pub fn PackedWeights.of(weights: [Integer]) -> PackedWeights {
 
   var words = List<u64>(), hash: u64 = 0
   words.reserve(2 * weights.size)
-  for at, weight in weights {
-    invariant words == words_of(weights[..at])
-
+  for weight in weights {
     words.extend(weight.magnitude.limbs)
     words.push(u64(weight.magnitude.limbs.size))
   }
@@ -41,12 +39,7 @@ pub proof fn packing_is_one_to_one(a: [Integer], b: [Integer]) {
 
   if words_of(a) == words_of(b) and a.last() is some(a_last) and b.last() is some(b_last) {
     (a_start, b_start) = (a[..a.size - 1], b[..b.size - 1])
-    prove a_last.magnitude.limbs.size == b_last.magnitude.limbs.size
-    prove words_of(a_start) == words_of(b_start)
-    prove a_last.magnitude.limbs == b_last.magnitude.limbs
-    prove a_last.value() >= 0 and b_last.value() >= 0
     a_last.equals_by_value(b_last)
-    prove a_last == b_last
     packing_is_one_to_one(a_start, b_start)
   }
 }
