@@ -15,6 +15,9 @@ None.
 7. No white space or control character is ever a digit of an alphabet.
 8. The kind of space between a transcript's words never changes whether it's accepted, or its
    results.
+9. Nobody wins twice in one raffle, and with fair digits each place has exactly its odds among those
+   who are left.
+10. A place that has been drawn never changes, whatever I ask, feed or replay afterward.
 
 ## Other rules
 - The spec's "loses nothing" means that a request that can't be attempted changes nothing, and that
@@ -29,11 +32,20 @@ None.
 - An alphabet is refused if it has an invisible character, or a symbol that's made of
   several characters, as flags and some other emoji are.
 - Asking again for what was asked before costs no more lasting memory for a long list than for a
-  short one, even if other requests came between. That goes for a replay too.
-- A request that was refused, or was too large to attempt, isn't in the transcript.
+  short one, even if other requests came between. That goes for another raffle, and a replay, too.
+- A request or a place that was refused, or was too large to attempt, isn't in the transcript.
 - A replay ignores blank lines, and the kind and amount of Unicode white space within a line. Only
   LF or CR LF ends a line, and a zero-width space doesn't part words.
 - A transcript is written with ordinary spaces. Every word has to match, so its wording is a format,
   and changing it makes older transcripts fail.
 - The commas in a transcript's last line, as in "1,000 results", are part of that format.
 - A replay has no limit on numbers unless the caller sets one, since every transcript has to replay.
+- That limit covers a raffle's range or weights, but not its number or a place's rank.
+- A raffle is refused just when its choice or range would be, and then uses up no raffle number. A
+  flip has no entrants, so no raffle can be opened on one.
+- Asking for too many places is refused before any of them is drawn, however small the pool is.
+- A place is drawn just as a choice would be with the earlier winners' weights set to 0, so the
+  weights that are left are put in lowest terms again. The last place needs no digits.
+- A place is one of the pool's results when it's drawn, and not again when it's read or asked for.
+- A transcript gives a raffle's entrants, and how its tickets are dealt, where it was opened. A
+  place's lines list neither the entrants nor the earlier winners.
