@@ -2,7 +2,7 @@
 // a block of consecutive ones. Outcomes are numbered from 0 too.
 
 import big { Integer }
-import ./divisors { gcd, gcd_of, gcd_of_is_greatest }
+import ./divisors { divide_exactly, gcd_of, gcd_of_is_greatest, greatest_common_divisor }
 
 pub type Odds { pub readonly tickets: Integer, layout: Layout }
   claim @tickets.value() >= 1
@@ -104,43 +104,6 @@ fn common_factor(weights: [Integer]) -> Integer {
   }
 
   factor
-}
-
-// The library's gcd is many times faster than Euclid's on long numbers, but it isn't proved.
-fn greatest_common_divisor(a: Integer, b: Integer) -> Integer {
-  proved require a.value() >= 0, b.value() >= 0
-  claim result.value() >= 0
-  claim if a.value() <= Int.max_value() and b.value() <= Int.max_value() {
-    result.value() == gcd(a.value(), b.value()) <= Int.max_value()
-  }
-
-  if a.to_int() is some(x) and b.to_int() is some(y) { return Integer.from_int(euclid(x, y)) }
-
-  a.magnitude.gcd(b.magnitude).to_integer()
-}
-
-fn euclid(a: Int, b: Int) -> Int {
-  proved require a >= 0, b >= 0
-  claim result == gcd(a, b)
-
-  var divisor = a, rest = b
-  while rest > 0 {
-    // Each step keeps the pair's gcd.
-    invariant rest >= 0 and gcd(divisor, rest) == gcd(a, b)
-
-    (divisor, rest) = (rest, divisor % rest)
-  }
-
-  divisor
-}
-
-// The library's gcd isn't proved, so what the odds rely on is checked here.
-fn divide_exactly(weight: Integer, factor: Integer) -> Integer {
-  claim result.value() * factor.value() == weight.value()
-
-  division = weight.div_rem_floor(factor) else panic("a common factor isn't 0")
-  if not division.remainder.is_zero() { panic("a common factor divides every weight") }
-  division.quotient
 }
 
 // The claims are written in terms of these definitions.
