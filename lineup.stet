@@ -112,3 +112,14 @@ fn balanced(take left: Frozen<Lineup>, take right: Frozen<Lineup>) -> Frozen<Lin
 
   joined(left, right)
 }
+
+// The claims are written in terms of these definitions.
+
+// The total weight of the entrants before this position.
+pub spec fn Lineup.weight_before(self, position: Int) -> Int {
+  match @parts {
+    :run(length) => min(max(position, 0), length.value()) * @factor.value()
+    :halves(left, right) =>
+      left.weight_before(position) + right.weight_before(position - left.count.value())
+  }
+}

@@ -1,15 +1,17 @@
-// Odds as a raffle. There are some equally likely tickets, numbered from 0, and each outcome holds
-// a block of consecutive ones. Outcomes are numbered from 0 too.
+// Odds as tickets. There are some equally likely ones, numbered from 0, and each outcome holds a
+// block of consecutive ones. Outcomes are numbered from 0 too.
 
 import big { Integer }
 import ./divisors { divide_exactly, gcd_of, gcd_of_is_greatest, greatest_common_divisor }
+import ./lineup { Lineup }
 
 pub type Odds { pub readonly tickets: Integer, layout: Layout }
   claim @tickets.value() >= 1
   claim if @layout is :weighted(starts) { runs_up_to(starts, @tickets.value()) }
 
-// A weighted layout lists each outcome's first ticket, and then the number of tickets.
-type Layout = one_each | weighted(List<Integer>)
+// A weighted layout lists each outcome's first ticket, and then the number of tickets. In a lineup,
+// a ticket stands for as much weight as the common factor.
+type Layout = one_each | weighted(List<Integer>) | lined_up(Frozen<Lineup>)
 
 // The tickets that one outcome holds.
 pub data Block { outcome: Integer, first: Integer, count: Integer }
@@ -62,6 +64,13 @@ pub fn Odds.weighted(weights: [Integer]) -> Odds {
   odds
 }
 
+// Returns the odds that `weighted` would give a lineup's weights, without listing them.
+pub fn Odds.among(lineup: Frozen<Lineup>) -> Odds {
+  proved require lineup.total.value() > 0
+
+  Odds { tickets: divide_exactly(lineup.total, lineup.factor), layout: :lined_up(lineup) }
+}
+
 // Returns the block that a ticket is in.
 pub fn Odds.block_of(self, ticket: Integer) -> Block {
   proved require 0 <= ticket.value() < @tickets.value()
@@ -74,6 +83,14 @@ pub fn Odds.block_of(self, ticket: Integer) -> Block {
       next = starts.partition_point(start => start.compare(ticket) <= 0)
       first = starts[next - 1]
       Block { outcome: Integer.from_int(next - 1), first, count: starts[next].sub(first) }
+    }
+    :lined_up(lineup) => {
+      entrant = lineup.entrant_at(ticket.mul(lineup.factor))
+      Block {
+        outcome: entrant.position,
+        first: divide_exactly(entrant.start, lineup.factor),
+        count: divide_exactly(entrant.weight, lineup.factor),
+      }
     }
   }
 }
@@ -112,6 +129,7 @@ pub spec fn Odds.outcome_count(self) -> Int {
   match @layout {
     :one_each => @tickets.value()
     :weighted(starts) => starts.size - 1
+    :lined_up(lineup) => lineup.count.value()
   }
 }
 
@@ -120,6 +138,7 @@ pub spec fn Odds.first_ticket(self, outcome: Int) -> Int {
   match @layout {
     :one_each => outcome
     :weighted(starts) => if 0 <= outcome < starts.size { starts[outcome].value() } else { 0 }
+    :lined_up(lineup) => lineup.weight_before(outcome) / lineup.factor.value()
   }
 }
 
