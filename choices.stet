@@ -25,7 +25,11 @@ pub fn Choices.share(edit self, request: Request) -> Request {
 pub spec fn choices_in(history: [Entry]) -> Choices? {
   last = history.last() else return Choices.new()
   earlier = try choices_in(history[..history.size - 1])
-  if last is :drew(draw) { earlier.after_sharing(draw.request) } else { earlier }
+  match last {
+    :fed(_) => earlier
+    :drew(draw) => earlier.after_sharing(draw.request)
+    :opened(_, entrants) => earlier.after_sharing(entrants)
+  }
 }
 
 // This is ordinary code, so that it can make the real call. Only claims use it.

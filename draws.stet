@@ -1,21 +1,22 @@
 // Makes exact weighted choices from scarce random digits of any base.
 //
-// Feed digits to a Pool, and draw ranges, weighted choices and coin flips from it. What a draw
-// doesn't use is carried into the next. Given fair digits, each draw has exactly its requested odds
-// and is independent of the earlier ones.
+// Feed digits to a Pool, and draw ranges, weighted choices, coin flips and raffles from it. What a
+// draw doesn't use is carried into the next. Given fair digits, each draw has exactly its requested
+// odds and is independent of the earlier ones.
 
 pub module
 
-part replay, proofs/replay
+part raffles, replay, proofs/replay
 
 import big { Integer }
 import system
 import ./choices { Choices, choices_in }
 import ./digits
 import ./figures
-import ./history { Draw, Entry, reservoir_after, results_in }
+import ./history { Draw, Entry, results_in, standing_after }
 import ./lines { plainly_spaced, with_plain_spaces, without_blanks, words_of, words_read_from }
 import ./page { Page }
+import ./raffle { Raffle }
 import ./request { is_possible, position_of }
 import ./reservoir { Reservoir }
 import ./transcript
@@ -27,6 +28,7 @@ pub type BadDigits = digits.BadDigits
 pub type Question = request.Question
 pub type Request = request.Request
 pub type BadRequest = request.BadRequest
+pub type BadRaffle = raffle.BadRaffle
 pub type Outcome = request.Outcome
 pub type Headroom = reservoir.Headroom
 pub type Figures = figures.Figures
@@ -36,9 +38,16 @@ pub type Figures = figures.Figures
 pub const default_headroom: Headroom = 1_000_000
 
 // A pool can't be copied, since both copies would spend the same randomness.
-pub unique type Pool { reservoir: Reservoir, history: List<Entry>, choices: Choices }
-  // The history is complete and true: doing all of it again would lead to this reservoir.
-  claim reservoir_after(@history, @reservoir.headroom) == some(@reservoir)
+pub unique type Pool {
+  reservoir: Reservoir,
+  raffles: List<Raffle>,
+  history: List<Entry>,
+  choices: Choices,
+}
+  // The history is complete and true: doing it all again would lead to this reservoir and raffles.
+  claim standing_after(@history, @reservoir.headroom) is some(standing)
+    and standing.reservoir == @reservoir
+    and standing.raffles == @raffles
   claim identical(choices_in(@history), some(@choices))
 
 // The pool and its waiting digits have `size` possible values, and the draw needs at least
@@ -77,7 +86,7 @@ pub fn Pool.new(headroom: Headroom = default_headroom) -> Pool {
   claim result.history.is_empty() and result.reservoir.whole_size() == 1
   claim result.reservoir.headroom == headroom
 
-  Pool { reservoir: Reservoir.new(headroom), history: [], choices: Choices.new() }
+  Pool { reservoir: Reservoir.new(headroom), raffles: [], history: [], choices: Choices.new() }
 }
 
 // Adds digits, which wait behind those that were fed before.

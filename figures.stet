@@ -49,6 +49,7 @@ pub fn tally(history: [Entry], reservoir: Reservoir) -> Figures {
       :drew(draw) => for attempt in draw.attempts {
         figures.add_cut(attempt.cut, draw.request.odds.tickets)
       }
+      :opened(_, _) => {}
     }
   }
 

@@ -1,10 +1,14 @@
 // The record of what a pool has done, from which its results, figures and transcript are made.
 
 import ./digits { Digits }
+import ./raffle { Raffle }
 import ./request { Outcome, Request }
 import ./reservoir { Attempt, Headroom, Reservoir }
 
-pub type Entry = fed(Digits) | drew(Draw)
+pub type Entry =
+  | fed(Digits)
+  | drew(Draw)
+  | opened(Size, Request)  // A raffle's number and its entrants.
 
 // Every attempt but the last was rejected. If the last was too, the user was asked for more.
 pub data Draw { request: Request, attempts: List<Attempt> }
@@ -16,20 +20,26 @@ pub fn Draw.outcome(self) -> Outcome? {
 
 // The claims are written in terms of these definitions.
 
-// Does all of a history again, from a new reservoir. It's none if any draw goes another way.
-pub spec fn reservoir_after(history: [Entry], headroom: Headroom) -> Reservoir? {
-  last = history.last() else return Reservoir.new(headroom)
-  redone(try reservoir_after(history[..history.size - 1], headroom), last)
+pub data Standing { reservoir: Reservoir, raffles: List<Raffle> }
+
+// Does all of a history again, from a new pool. It's none if any entry goes another way.
+pub spec fn standing_after(history: [Entry], headroom: Headroom) -> Standing? {
+  last = history.last() else return Standing { reservoir: Reservoir.new(headroom), raffles: [] }
+  redone(try standing_after(history[..history.size - 1], headroom), last)
 }
 
 // This is ordinary code, so that it can make the real calls. Only claims use it.
-pub fn redone(before: Reservoir, entry: Entry) -> Reservoir? {
+pub fn redone(before: Standing, entry: Entry) -> Standing? {
   var after = copy before
   match entry {
-    :fed(digits) => after.feed(digits)
+    :fed(digits) => after.reservoir.feed(digits)
     :drew(draw) => {
-      attempts = after.draw(draw.request.odds)
+      attempts = after.reservoir.draw(draw.request.odds)
       if attempts.is_empty() or attempts != draw.attempts { return none }
+    }
+    :opened(number, entrants) => {
+      after.raffles.push(Raffle.new(entrants) catch _ { return none })
+      if number != after.raffles.size { return none }
     }
   }
 
@@ -42,8 +52,8 @@ pub spec fn results_in(history: [Entry]) -> [Outcome] {
 
 // If a history can be done again, so can its start.
 pub proof fn start_can_be_redone(history: [Entry], headroom: Headroom, count: Int) {
-  require 0 <= count <= history.size, reservoir_after(history, headroom) is not none
-  claim reservoir_after(history[..count], headroom) is not none
+  require 0 <= count <= history.size, standing_after(history, headroom) is not none
+  claim standing_after(history[..count], headroom) is not none
 
   if count < history.size {
     start_can_be_redone(history[..history.size - 1], headroom, count)

@@ -1,5 +1,5 @@
-// Reads a transcript back. Only its headroom, digits and requests are trusted. The rest is worked
-// out again, and has to match.
+// Reads a transcript back. Only its headroom, digits, requests and raffles are trusted. The rest is
+// worked out again, and has to match.
 
 part of draws
 
@@ -7,9 +7,10 @@ part of draws
 pub data BadTranscript { line: Size, fault: Fault }
 
 pub type Fault =
-  | unreadable  // The line isn't a headroom, a feed, a draw or an end, where one was due.
+  | unreadable  // The line isn't a headroom, a feed, a raffle, a draw or an end, where one was due.
   | bad_digits(BadDigits)
   | bad_request(BadRequest)
+  | bad_raffle(BadRaffle)
   | number_too_long(Size)  // This is the limit that it's over.
   | pool_too_small
   | differs(Text)  // This is what the line should say.
@@ -22,6 +23,7 @@ BadTranscript is Shown {
       :unreadable => "this can't be read"
       :bad_digits(problem) => "{problem}"
       :bad_request(problem) => "{problem}"
+      :bad_raffle(problem) => "{problem}"
       :number_too_long(limit) => "a number is longer than max_number_length, which is {limit}"
       :pool_too_small => "too few digits have been fed to attempt this draw"
       :differs(expected) => "this should say \"{expected}\""
@@ -34,8 +36,8 @@ BadTranscript is Shown {
 }
 
 // Makes a transcript's draws again, and checks each line of its working. It returns the pool as it
-// stood at the end, with its results and figures, and ready for more draws. Blank lines and the
-// kind and amount of white space within a line don't matter.
+// stood at the end, with its results, figures and raffles, and ready for more draws. Blank lines
+// and the kind and amount of white space within a line don't matter.
 //
 // Time and memory grow with the text's length times that of the longest number in its requests. So
 // for a stranger's text, pass the most characters that such a number may have.
@@ -116,6 +118,10 @@ fn Pool.repeat(edit self, words: [Str], limit: Size) -> Entry fails Fault {
   entries_before = @history.size
   match words {
     ["feed", "base", base, "digits", ..] => @feed(read_digits(base, words[4..]))
+    ["open", "raffle", _, "on", ..] => {
+      entrants = read_request(words[4..], limit)
+      _ = @open_raffle(entrants) catch problem { fail :bad_raffle(problem) }
+    }
     ["draw", ..] => {
       request = read_request(words[1..], limit)
 
@@ -240,7 +246,11 @@ spec fn Pool.fits(self, limit: Int) -> Bool {
 }
 
 spec fn entry_fits(entry: Entry, limit: Int) -> Bool {
-  if entry is :drew(draw) { question_fits(draw.request.question, limit) } else { true }
+  match entry {
+    :fed(_) => true
+    :drew(draw) => question_fits(draw.request.question, limit)
+    :opened(_, entrants) => question_fits(entrants.question, limit)
+  }
 }
 
 spec fn question_fits(question: Question, limit: Int) -> Bool {

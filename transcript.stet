@@ -67,6 +67,21 @@ pub fn Writer.entry<P: Page>(edit self, entry: Entry, edit page: P) fails P.Fail
   match entry {
     :fed(digits) => page.put("feed base {digits.base} digits{listed_ints(digits.values)}")
     :drew(draw) => @draw(draw, edit page)
+    :opened(number, entrants) => write_raffle(number, entrants.question, edit page)
+  }
+}
+
+// Each raffle gives its own rules, so that a pool without any has none of these lines.
+fn write_raffle<P: Page>(number: Size, entrants: Question, edit page: P) fails P.Failure {
+  page.put("open raffle {number} on {question_text(entrants)}")
+  if entrants is :range(_, _) {
+    page.put("  A place passes over this raffle's earlier winners. Each number that's left holds")
+    page.put("  one ticket, in order. So the winner is the range's lowest number, plus the ticket,")
+    page.put("  plus the count of earlier winners that are below it.")
+  } else {
+    page.put("  A place passes over this raffle's earlier winners, whose weights now count as 0.")
+    page.put("  Each weight that's left is divided by the greatest common factor of all that are")
+    page.put("  left, and its option holds that many tickets, in the order of this list.")
   }
 }
 

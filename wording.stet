@@ -84,6 +84,7 @@ pub spec fn counted(count: Int, noun: [u8]) -> [u8] {
 pub spec fn entry_lines(state: State, entry: Entry) -> [List<u8>] {
   claim are_plain(result)
 
+  if entry is :opened(_, entrants) { return [heading(entry)] + rule_lines(entrants.question) }
   :drew(draw) = entry else return [heading(entry)]
   [heading(entry), tickets_line(draw.request)]
     + attempt_lines(state, draw.attempts, draw.request)
@@ -97,6 +98,25 @@ pub spec fn heading(entry: Entry) -> [u8] {
   match entry {
     :fed(digits) => "feed base {digits.base} digits" + spaced(digits.values)
     :drew(draw) => "draw " + question_words(draw.request.question)
+    :opened(number, entrants) => "open raffle {number} on " + question_words(entrants.question)
+  }
+}
+
+pub spec fn rule_lines(entrants: Question) -> [List<u8>] {
+  claim are_plain(result)
+
+  if entrants is :range(_, _) {
+    [
+      "  A place passes over this raffle's earlier winners. Each number that's left holds",
+      "  one ticket, in order. So the winner is the range's lowest number, plus the ticket,",
+      "  plus the count of earlier winners that are below it.",
+    ]
+  } else {
+    [
+      "  A place passes over this raffle's earlier winners, whose weights now count as 0.",
+      "  Each weight that's left is divided by the greatest common factor of all that are",
+      "  left, and its option holds that many tickets, in the order of this list.",
+    ]
   }
 }
 

@@ -50,5 +50,5 @@ proof fn Pool.next_lines_follow(self, original: Pool) {
 
 spec fn Pool.could_make(self, entry: Entry) -> Bool {
   opaque
-  reservoir_after(@history + [entry], @reservoir.headroom) is not none
+  standing_after(@history + [entry], @reservoir.headroom) is not none
 }

@@ -41,6 +41,8 @@ pub spec fn heading_words(entry: Entry) -> [List<u8>] {
   match entry {
     :fed(digits) => ["feed", "base", "{digits.base}", "digits"] + decimals(digits.values)
     :drew(draw) => ["draw"] + question_word_list(draw.request.question)
+    :opened(number, entrants) =>
+      ["open", "raffle", "{number}", "on"] + question_word_list(entrants.question)
   }
 }
 
@@ -65,24 +67,43 @@ pub proof fn heading_splits(entry: Entry) {
       adding_a_word("feed base {digits.base}", "digits")
       adding_numbers("feed base {digits.base} digits", digits.values)
     }
-    :drew(draw) => match draw.request.question {
-      :range(low, high) => two_numbers_split("range", low.value(), "to", high.value())
-      :choice(weights) => {
-        one_word("draw")
-        adding_a_word("draw", "choice")
-        adding_numbers("draw choice", weights.map(weight => weight.value()))
-      }
-      :flip(heads, out_of) => two_numbers_split("flip", heads.value(), "in", out_of.value())
+    :drew(draw) => {
+      one_word("draw")
+      adding_a_question("draw", draw.request.question)
+    }
+    :opened(number, entrants) => {
+      one_word("open")
+      adding_a_word("open", "raffle")
+      adding_a_word("open raffle", "{number}")
+      adding_a_word("open raffle {number}", "on")
+      adding_a_question("open raffle {number} on", entrants.question)
     }
   }
 }
 
-proof fn two_numbers_split(kind: [u8], first: Int, link: [u8], second: Int) {
-  require is_word(kind), is_word(link)
-  claim ("draw " + kind + " {first} " + link + " {second}").word_list()
-    == ["draw", kind, "{first}", link, "{second}"]
+proof fn adding_a_question(line: [u8], question: Question) {
+  claim (line + " " + question_words(question)).word_list()
+    == line.word_list() + question_word_list(question)
 
-  adding_a_word("draw", kind)
+  match question {
+    :range(low, high) => adding_two_numbers(line, "range", low.value(), "to", high.value())
+    :choice(weights) => {
+      adding_a_word(line, "choice")
+      adding_numbers(line + " choice", weights.map(weight => weight.value()))
+    }
+    :flip(heads, out_of) => adding_two_numbers(line, "flip", heads.value(), "in", out_of.value())
+  }
+}
+
+proof fn adding_two_numbers(line: [u8], kind: [u8], first: Int, link: [u8], second: Int) {
+  require is_word(kind), is_word(link)
+  claim (line + " " + kind + " {first} " + link + " {second}").word_list()
+    == line.word_list() + [kind, "{first}", link, "{second}"]
+
+  adding_a_word(line, kind)
+  adding_a_word(line + " " + kind, "{first}")
+  adding_a_word(line + " " + kind + " {first}", link)
+  adding_a_word(line + " " + kind + " {first} " + link, "{second}")
 }
 
 proof fn adding_numbers(line: [u8], numbers: [Int]) {
