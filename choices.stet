@@ -27,7 +27,7 @@ pub spec fn choices_in(history: [Entry]) -> Choices? {
   earlier = try choices_in(history[..history.size - 1])
   match last {
     :fed(_) => earlier
-    :drew(draw) => earlier.after_sharing(draw.request)
+    :drew(draw) => if draw.place is none { earlier.after_sharing(draw.request) } else { earlier }
     :opened(_, entrants) => earlier.after_sharing(entrants)
   }
 }

@@ -15,6 +15,7 @@ import ./digits
 import ./figures
 import ./history { Draw, Entry, results_in, standing_after }
 import ./lines { plainly_spaced, with_plain_spaces, without_blanks, words_of, words_read_from }
+import ./odds { Odds }
 import ./page { Page }
 import ./raffle { Raffle }
 import ./request { is_possible, position_of }
@@ -120,10 +121,13 @@ pub fn Pool.draw(edit self, request: Request) -> Outcome fails NeedMore {
     @history.push(:drew(draw))
   }
 
-  outcome else fail NeedMore {
-    size: @reservoir.topped_up(request.odds).0.size,
-    needed: request.odds.tickets,
-  }
+  outcome else fail @need_for(request.odds)
+}
+
+fn Pool.need_for(self, odds: Odds) -> NeedMore {
+  proved require @reservoir.whole_size() < odds.tickets.value()
+
+  NeedMore { size: @reservoir.topped_up(odds).0.size, needed: odds.tickets }
 }
 
 // Returns a number from `low` to `high`, including both.
@@ -205,7 +209,7 @@ pub fn Pool.draw_series(edit self, requests: [Request], edit results: List<Outco
     fails
       and @history.size - (old @history).size == results.size - start + 1
       and @history[@history.size - 1] is :drew(draw)
-      and draw.request == requests[results.size]
+      and draw.answers(requests[results.size])
   }
 
   for at, request in requests[results.size..] {
@@ -290,7 +294,7 @@ spec fn Pool.lacks(self, request: Request, need: NeedMore) -> Bool {
 spec fn Pool.new_draw(self, before: Pool, request: Request) -> Draw? {
   :drew(draw) = try @history.last() else return none
   is_only_change = @history[..@history.size - 1] == before.history
-    and draw.request == request
+    and draw.answers(request)
     and reservoir.is_draw(draw.attempts, before.reservoir, @reservoir, request.odds)
     and reservoir.takes_just_enough(draw.attempts, before.reservoir, @reservoir, request.odds)
   if is_only_change { draw } else { none }
@@ -298,7 +302,7 @@ spec fn Pool.new_draw(self, before: Pool, request: Request) -> Draw? {
 
 spec fn are_answers(entries: [Entry], requests: [Request], results: [Outcome]) -> Bool {
   results.size <= entries.size and results.size <= requests.size and every at, outcome in results {
-    entries[at] is :drew(draw) and draw.request == requests[at] and draw.outcome() == some(outcome)
+    entries[at] is :drew(draw) and draw.answers(requests[at]) and draw.outcome() == some(outcome)
   }
 }
 

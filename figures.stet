@@ -46,9 +46,7 @@ pub fn tally(history: [Entry], reservoir: Reservoir) -> Figures {
         figures.digits_fed += digits.values.size
         figures.bits_fed += F64(digits.values.size) * F64(digits.base).log2()
       }
-      :drew(draw) => for attempt in draw.attempts {
-        figures.add_cut(attempt.cut, draw.request.odds.tickets)
-      }
+      :drew(draw) => for attempt in draw.attempts { figures.add_cut(attempt.cut, draw.tickets()) }
       :opened(_, _) => {}
     }
   }

@@ -1,7 +1,8 @@
 // The record of what a pool has done, from which its results, figures and transcript are made.
 
+import big { Integer }
 import ./digits { Digits }
-import ./raffle { Raffle }
+import ./raffle { BadRaffle, Raffle }
 import ./request { Outcome, Request }
 import ./reservoir { Attempt, Headroom, Reservoir }
 
@@ -11,7 +12,29 @@ pub type Entry =
   | opened(Size, Request)  // A raffle's number and its entrants.
 
 // Every attempt but the last was rejected. If the last was too, the user was asked for more.
-pub data Draw { request: Request, attempts: List<Attempt> }
+pub data Draw { request: Request, attempts: List<Attempt>, place: Frozen<Place>? = none }
+
+// If a draw is for a place, its request is the raffle's entrants, and its tickets are those of the
+// entrants who were left. Their weights were divided by `factor`.
+pub data Place { raffle: Size, rank: Size, tickets: Integer, factor: Integer }
+
+// Draws the next place of the raffle that has this number.
+pub fn Draw.of_place(number: Size, edit raffle: Raffle, edit reservoir: Reservoir) -> Draw
+    fails BadRaffle {
+  place = Place {
+    raffle: number,
+    rank: raffle.winners.size + 1,
+    tickets: raffle.odds().tickets,
+    factor: raffle.left.factor,
+  }
+
+  attempts = raffle.draw(edit reservoir)
+  Draw { request: raffle.entrants, attempts, place: Frozen.of(place) }
+}
+
+pub fn Draw.tickets(self) -> read Integer {
+  if @place is some(place) { place.tickets } else { @request.odds.tickets }
+}
 
 pub fn Draw.outcome(self) -> Outcome? {
   last = try @attempts.last()
@@ -33,7 +56,11 @@ pub fn redone(before: Standing, entry: Entry) -> Standing? {
   var after = copy before
   match entry {
     :fed(digits) => after.reservoir.feed(digits)
-    :drew(draw) => {
+    :drew(draw) => if draw.place is some(place) {
+      edit raffle = after.raffles.get(place.raffle - 1) else return none
+      again = Draw.of_place(place.raffle, edit raffle, edit after.reservoir) catch _ { return none }
+      if again.attempts.is_empty() or again != draw { return none }
+    } else {
       attempts = after.reservoir.draw(draw.request.odds)
       if attempts.is_empty() or attempts != draw.attempts { return none }
     }
@@ -45,6 +72,9 @@ pub fn redone(before: Standing, entry: Entry) -> Standing? {
 
   after
 }
+
+// Whether it's a draw of this very request, and not a place in a raffle on it.
+pub spec fn Draw.answers(self, request: Request) -> Bool { @request == request and @place is none }
 
 pub spec fn results_in(history: [Entry]) -> [Outcome] {
   history.filter_map(entry => if entry is :drew(draw) { draw.outcome() } else { none })

@@ -12,6 +12,30 @@ pub fn Pool.open_raffle(edit self, entrants: Request) -> Size fails BadRaffle {
   @raffles.size
 }
 
+// Returns the winners of a raffle's first `count` places, in order, and draws those that haven't
+// been drawn yet. So one more place is an alternate, and all of them are a shuffle. If the pool
+// runs short, the places so far stand. Feed it, and make the same call again.
+pub fn Pool.draw_places(edit self, number: Int, count: Int) -> List<Outcome>
+    fails BadRaffle | NeedMore {
+  at = @raffle_index(number)
+  @raffles[at].check_count(count)
+  while @raffles[at].winners.size < count { @draw_place(number) }
+  copy @raffles[at].winners[..count]
+}
+
+fn Pool.draw_place(edit self, number: Int) fails BadRaffle | NeedMore {
+  at = @raffle_index(number)
+  draw = Draw.of_place(at + 1, edit @raffles[at], edit @reservoir)
+  has_winner = draw.outcome() is not none
+  if not draw.attempts.is_empty() { @history.push(:drew(draw)) }
+  if not has_winner { fail @need_for(@raffles[at].odds()) }
+}
+
+// Returns the winners of the places that have been drawn, in order.
+pub fn Pool.winners(self, number: Int) -> List<Outcome> fails BadRaffle {
+  @raffles[@raffle_index(number)].winners
+}
+
 // Returns how many raffles have been opened, which is also the number of the latest.
 pub fn Pool.raffle_count(self) -> Size { @raffles.size }
 

@@ -122,10 +122,15 @@ fn Pool.repeat(edit self, words: [Str], limit: Size) -> Entry fails Fault {
       entrants = read_request(words[4..], limit)
       _ = @open_raffle(entrants) catch problem { fail :bad_raffle(problem) }
     }
+    // A draw that was rejected and ran short has an entry too.
+    ["draw", "place", _, "of", "raffle", number] => {
+      raffle = read_int(number)
+      @draw_place(raffle) catch failure {
+        if failure is BadRaffle(problem) { fail :bad_raffle(problem) }
+      }
+    }
     ["draw", ..] => {
       request = read_request(words[1..], limit)
-
-      // A draw that was rejected and ran short has an entry too.
       _ = @draw(request) catch _ {}
     }
     else => fail :unreadable
@@ -248,7 +253,7 @@ spec fn Pool.fits(self, limit: Int) -> Bool {
 spec fn entry_fits(entry: Entry, limit: Int) -> Bool {
   match entry {
     :fed(_) => true
-    :drew(draw) => question_fits(draw.request.question, limit)
+    :drew(draw) => draw.place is not none or question_fits(draw.request.question, limit)
     :opened(_, entrants) => question_fits(entrants.question, limit)
   }
 }

@@ -9,7 +9,7 @@ import ./history { Draw, Entry }
 import ./leftover { Cut, Leftover, divide }
 import ./odds { Block }
 import ./page { Page, Sheet, has_put }
-import ./request { Question, Request }
+import ./request { Question }
 import ./reservoir { Attempt, Headroom, Reservoir }
 import ./wording { State }
 
@@ -91,21 +91,26 @@ fn Writer.draw<P: Page>(edit self, draw: Draw, edit page: P) fails P.Failure {
     @state() == wording.after_entry((old self).state(), :drew(draw))
   }
 
-  page.put("draw {question_text(draw.request.question)}")
-  page.put("  tickets: {tickets_text(draw.request)}")
+  if draw.place is some(place) {
+    page.put("draw place {place.rank} of raffle {place.raffle}")
+  } else {
+    page.put("draw {question_text(draw.request.question)}")
+  }
+
+  page.put("  tickets: {tickets_text(draw)}")
   spec started = page
   for at, attempt in draw.attempts {
     invariant @state() == wording.after_attempts((old self).state(), draw.attempts[..at])
     invariant has_put(
       page,
       started,
-      wording.attempt_lines((old self).state(), draw.attempts[..at], draw.request),
+      wording.attempt_lines((old self).state(), draw.attempts[..at], draw),
       true,
     )
 
-    proof wording.attempts_are_in_order((old self).state(), draw.attempts, draw.request, at + 1)
+    proof wording.attempts_are_in_order((old self).state(), draw.attempts, draw, at + 1)
     @take_digits(attempt.taken, edit page)
-    write_cut(@pool, attempt.cut, draw.request, edit page)
+    write_cut(@pool, attempt.cut, draw, edit page)
     @pool = attempt.cut.kept
   }
 
@@ -138,11 +143,11 @@ fn Writer.take_digits<P: Page>(edit self, taken: [Digit], edit page: P) fails P.
   }
 }
 
-fn write_cut<P: Page>(pool: Leftover, cut: Cut, request: Request, edit page: P) fails P.Failure {
+fn write_cut<P: Page>(pool: Leftover, cut: Cut, draw: Draw, edit page: P) fails P.Failure {
   spec state = State { value: pool.value.value(), size: pool.size.value(), results: 0 }
-  claim has_put(page, old page, wording.cut_lines(state, cut, request), succeeds)
+  claim has_put(page, old page, wording.cut_lines(state, cut, draw), succeeds)
 
-  tickets = request.odds.tickets
+  tickets = draw.tickets()
   share = cut.share
   page.put(
     "  deal: size {pool.size} = {tickets} * {share} + {cut.spare}, so {share} to each ticket"
@@ -151,8 +156,16 @@ fn write_cut<P: Page>(pool: Leftover, cut: Cut, request: Request, edit page: P) 
     found = divide(pool.value, share)
     page.put(
       "  find: value {pool.value} = {found.quotient} * {share} + {found.remainder},"
-        + " so ticket {found.quotient}, {holder_text(request, block)}"
+        + " so ticket {found.quotient}, {holder_text(draw, block)}"
     )
+
+    if draw.place is some(place) and draw.request.question is :choice(_) {
+      factor = place.factor
+      page.put(
+        "  holder: weight left before it {block.first.mul(factor)} / {factor} = {block.first},"
+          + " its own weight {block.count.mul(factor)} / {factor} = {block.count}"
+      )
+    }
 
     page.put(
       "  keep: value {pool.value} - {block.first} * {share} = {cut.kept.value},"
@@ -177,10 +190,16 @@ fn question_text(question: Question) -> Text {
   }
 }
 
-fn tickets_text(request: Request) -> Text {
-  claim "  tickets: " + result == wording.tickets_line(request)
+fn tickets_text(draw: Draw) -> Text {
+  claim "  tickets: " + result == wording.tickets_line(draw)
 
-  tickets = request.odds.tickets
+  request = draw.request
+  tickets = draw.tickets()
+  if draw.place is some(place) {
+    if request.question is :range(_, _) { return "{tickets}, one for each number that's left" }
+    return "weight left {tickets.mul(place.factor)} / common factor {place.factor} = {tickets}"
+  }
+
   match request.question {
     :range(_, _) => "{tickets}, one for each number"
     :choice(_) => "{tickets}, split among the options as{listed(request.odds.counts())}"
@@ -188,11 +207,15 @@ fn tickets_text(request: Request) -> Text {
   }
 }
 
-fn holder_text(request: Request, block: Block) -> Text {
-  claim result == wording.holder_words(request.question, block)
+fn holder_text(draw: Draw, block: Block) -> Text {
+  claim result == wording.holder_words(draw, block)
 
-  outcome = request.outcome_of(block)
-  if request.question is :range(low, _) { return "and {low} + {block.first} = {outcome}" }
+  outcome = draw.request.outcome_of(block)
+  if draw.request.question is :range(low, _) {
+    if draw.place is none { return "and {low} + {block.first} = {outcome}" }
+    return "and {low} + {block.first} + {block.outcome.sub(block.first)} passed over = {outcome}"
+  }
+
   last = block.first.add(block.count).sub_int(1)
   proof last.equals_by_value(block.first)
   if last == block.first { return "and {outcome} holds ticket {last}" }

@@ -8,7 +8,7 @@ import ./history { Draw, Entry }
 import ./leftover { Cut }
 import ./lines { adding_a_word, are_plain, is_plain, is_printable, is_word, one_word }
 import ./odds { Block, Odds }
-import ./request { Question, Request }
+import ./request { Question }
 import ./reservoir { Attempt, Reservoir, winner_of }
 
 // The pool and the number of results, as the lines so far leave them.
@@ -86,8 +86,8 @@ pub spec fn entry_lines(state: State, entry: Entry) -> [List<u8>] {
 
   if entry is :opened(_, entrants) { return [heading(entry)] + rule_lines(entrants.question) }
   :drew(draw) = entry else return [heading(entry)]
-  [heading(entry), tickets_line(draw.request)]
-    + attempt_lines(state, draw.attempts, draw.request)
+  [heading(entry), tickets_line(draw)]
+    + attempt_lines(state, draw.attempts, draw)
     + [result_line(state, draw)]
 }
 
@@ -97,7 +97,11 @@ pub spec fn heading(entry: Entry) -> [u8] {
 
   match entry {
     :fed(digits) => "feed base {digits.base} digits" + spaced(digits.values)
-    :drew(draw) => "draw " + question_words(draw.request.question)
+    :drew(draw) => if draw.place is some(place) {
+      "draw place {place.rank} of raffle {place.raffle}"
+    } else {
+      "draw " + question_words(draw.request.question)
+    }
     :opened(number, entrants) => "open raffle {number} on " + question_words(entrants.question)
   }
 }
@@ -130,8 +134,18 @@ pub spec fn question_words(question: Question) -> [u8] {
   }
 }
 
-pub spec fn tickets_line(request: Request) -> [u8] {
+pub spec fn tickets_line(draw: Draw) -> [u8] {
   claim is_plain(result)
+
+  request = draw.request
+  if draw.place is some(place) {
+    (tickets, factor) = (place.tickets.value(), place.factor.value())
+    if request.question is :range(_, _) {
+      return "  tickets: {tickets}, one for each number that's left"
+    }
+
+    return "  tickets: weight left {tickets * factor} / common factor {factor} = {tickets}"
+  }
 
   odds = request.odds
   counts = spaced(range_list(0, odds.outcome_count()).map(outcome => odds.tickets_of(outcome)))
@@ -142,15 +156,15 @@ pub spec fn tickets_line(request: Request) -> [u8] {
   }
 }
 
-pub spec fn attempt_lines(state: State, attempts: [Attempt], request: Request) -> [List<u8>] {
+pub spec fn attempt_lines(state: State, attempts: [Attempt], draw: Draw) -> [List<u8>] {
   claim are_plain(result)
 
   last = attempts.last() else return []
   earlier = attempts[..attempts.size - 1]
   before = after_attempts(state, earlier)
-  attempt_lines(state, earlier, request)
+  attempt_lines(state, earlier, draw)
     + take_lines(before, last.taken)
-    + cut_lines(after_taking(before, last.taken), last.cut, request)
+    + cut_lines(after_taking(before, last.taken), last.cut, draw)
 }
 
 pub spec fn take_lines(state: State, taken: [Digit]) -> [List<u8>] {
@@ -169,10 +183,10 @@ pub spec fn take_line(pool: State, digit: Digit) -> [u8] {
     + " size {pool.size} * {digit.base} = {pool.size * digit.base}"
 }
 
-pub spec fn cut_lines(pool: State, cut: Cut, request: Request) -> [List<u8>] {
+pub spec fn cut_lines(pool: State, cut: Cut, draw: Draw) -> [List<u8>] {
   claim are_plain(result)
 
-  (tickets, share) = (request.odds.tickets.value(), cut.share.value())
+  (tickets, share) = (draw.tickets().value(), cut.share.value())
   (value, size) = (cut.kept.value.value(), cut.kept.size.value())
   deal = "  deal: size {pool.size} = {tickets} * {share} + {cut.spare.value()},"
     + " so {share} to each ticket"
@@ -183,22 +197,33 @@ pub spec fn cut_lines(pool: State, cut: Cut, request: Request) -> [List<u8>] {
       + " size {pool.size} - {tickets} * {share} = {size}",
   ]
 
-  [
-    deal,
-    "  find: value {pool.value} = {pool.value / share} * {share} + {pool.value % share},"
-      + " so ticket {pool.value / share}, "
-      + holder_words(request.question, block),
-    "  keep: value {pool.value} - {block.first.value()} * {share} = {value},"
-      + " size {block.count.value()} * {share} = {size}",
-  ]
+  (first, count) = (block.first.value(), block.count.value())
+  find = "  find: value {pool.value} = {pool.value / share} * {share} + {pool.value % share},"
+    + " so ticket {pool.value / share}, "
+    + holder_words(draw, block)
+  keep =
+    "  keep: value {pool.value} - {first} * {share} = {value}," + " size {count} * {share} = {size}"
+  if draw.place is some(place) and draw.request.question is :choice(_) {
+    factor = place.factor.value()
+    holder = "  holder: weight left before it {first * factor} / {factor} = {first},"
+      + " its own weight {count * factor} / {factor} = {count}"
+    return [deal, find, holder, keep]
+  }
+
+  [deal, find, keep]
 }
 
-pub spec fn holder_words(question: Question, block: Block) -> [u8] {
+pub spec fn holder_words(draw: Draw, block: Block) -> [u8] {
   claim is_printable(result)
 
   (first, count) = (block.first.value(), block.count.value())
-  outcome = outcome_words(question, block.outcome.value())
-  if question is :range(low, _) { return "and {low.value()} + {first} = " + outcome }
+  position = block.outcome.value()
+  outcome = outcome_words(draw.request.question, position)
+  if draw.request.question is :range(low, _) {
+    if draw.place is none { return "and {low.value()} + {first} = " + outcome }
+    return "and {low.value()} + {first} + {position - first} passed over = " + outcome
+  }
+
   if count == 1 { return "and " + outcome + " holds ticket {first}" }
   "and " + outcome + " holds tickets {first} to {first + count - 1}"
 }

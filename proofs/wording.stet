@@ -13,18 +13,13 @@ pub proof fn entries_are_in_order(history: [Entry], headroom: Int, count: Int) {
   }
 }
 
-pub proof fn attempts_are_in_order(
-  state: State,
-  attempts: [Attempt],
-  request: Request,
-  count: Int,
-) {
+pub proof fn attempts_are_in_order(state: State, attempts: [Attempt], draw: Draw, count: Int) {
   require 0 <= count <= attempts.size
-  claim attempt_lines(state, attempts[..count], request)
-    .is_prefix_of(attempt_lines(state, attempts, request))
+  claim attempt_lines(state, attempts[..count], draw)
+    .is_prefix_of(attempt_lines(state, attempts, draw))
 
   if count < attempts.size {
-    attempts_are_in_order(state, attempts[..attempts.size - 1], request, count)
+    attempts_are_in_order(state, attempts[..attempts.size - 1], draw, count)
   }
 }
 
@@ -40,7 +35,11 @@ pub proof fn takes_are_in_order(state: State, taken: [Digit], count: Int) {
 pub spec fn heading_words(entry: Entry) -> [List<u8>] {
   match entry {
     :fed(digits) => ["feed", "base", "{digits.base}", "digits"] + decimals(digits.values)
-    :drew(draw) => ["draw"] + question_word_list(draw.request.question)
+    :drew(draw) => if draw.place is some(place) {
+      ["draw", "place", "{place.rank}", "of", "raffle", "{place.raffle}"]
+    } else {
+      ["draw"] + question_word_list(draw.request.question)
+    }
     :opened(number, entrants) =>
       ["open", "raffle", "{number}", "on"] + question_word_list(entrants.question)
   }
@@ -69,7 +68,15 @@ pub proof fn heading_splits(entry: Entry) {
     }
     :drew(draw) => {
       one_word("draw")
-      adding_a_question("draw", draw.request.question)
+      if draw.place is some(place) {
+        adding_a_word("draw", "place")
+        adding_a_word("draw place", "{place.rank}")
+        adding_a_word("draw place {place.rank}", "of")
+        adding_a_word("draw place {place.rank} of", "raffle")
+        adding_a_word("draw place {place.rank} of raffle", "{place.raffle}")
+      } else {
+        adding_a_question("draw", draw.request.question)
+      }
     }
     :opened(number, entrants) => {
       one_word("open")

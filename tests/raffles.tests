@@ -1,5 +1,5 @@
 import big { Integer }
-import draws { BadRaffle, BadRequest, Digits, Pool, Request }
+import draws { BadRaffle, BadRequest, Digits, Outcome, Pool, Request }
 import ./replay { refusal }
 
 // Feeds the rolls 3 1 4 6 2 5, this many times.
@@ -17,9 +17,23 @@ fn open_on_range(edit pool: Pool, low: Int, high: Int) -> Size {
   pool.open_raffle(Request.range(low, high))
 }
 
+fn shown(outcomes: [Outcome]) -> Text { outcomes.map(outcome => "{outcome}").join(", ") }
+
+// Asks for places that the pool is too small for, and returns what it says that it has.
+fn shortfall(edit pool: Pool, raffle: Int, count: Int) -> Text {
+  _ = pool.draw_places(raffle, count) catch draws.NeedMore(need) {
+    return "{need.size} of {need.needed}"
+  }
+
+  "enough"
+}
+
 fn expect_same_raffles(pool: Pool, again: Pool) {
   expect again.results() == pool.results() and again.raffle_count() == pool.raffle_count()
-  for number in 1..=pool.raffle_count() { expect again.entrants(number) == pool.entrants(number) }
+  for number in 1..=pool.raffle_count() {
+    expect again.entrants(number) == pool.entrants(number)
+    expect again.winners(number) == pool.winners(number)
+  }
 }
 
 fn expect_replays(pool: Pool) { expect_same_raffles(pool, draws.replay(pool.transcript())) }
@@ -69,4 +83,64 @@ test "a replay's limit covers a raffle's numbers, even if no place is drawn" {
   }
 
   expect_same_raffles(pool, draws.replay(pool.transcript(), max_number_length: 31))
+}
+
+test "places are drawn among those who are left, and then stand" {
+  var pool = Pool.new()
+  pool.feed(Digits.dice(6, [3, 1, 4, 6]))
+  pool.feed(Digits.spelled("HT", "HTT"))
+  raffle = open_on_list(edit pool, [1, 4, 3, 0, 2])
+  opened = pool.transcript()
+  expect pool.draw_places(raffle, each(5, Int.max_value())) fails BadRaffle.too_few_entrants
+  expect pool.draw_places(raffle, -1) fails BadRaffle.negative_count
+  expect pool.draw_places(2, each(0, 1)) fails BadRaffle.unknown_raffle(2)
+  expect pool.draw_places(raffle, 0) == []
+  expect pool.transcript() == opened
+
+  expect shown(pool.draw_places(raffle, 4)) == "option 1, option 2, option 4, option 0"
+  drawn = pool.transcript()
+  expect drawn.lines().filter_map(line => line.strip_prefix("  tickets: weight left ")) == [
+    "10 / common factor 1 = 10",
+    "6 / common factor 1 = 6",
+    "3 / common factor 1 = 3",
+    "1 / common factor 1 = 1",
+  ]
+
+  expect drawn.contains("\nend with 4 results, value 1227, size 1380 and")
+  expect shown(pool.draw_places(raffle, 2)) == "option 1, option 2"
+  expect pool.transcript() == drawn
+
+  expect open_on_list(edit pool, each([0, 0], [1, -1])) fails BadRequest(_)
+  expect open_on_range(edit pool, 5, 4) fails BadRequest(_)
+  expect open_on_range(edit pool, 4, 5) == 2
+  expect_replays(pool)
+}
+
+test "after running short, the same request carries on in lowest terms" {
+  var pool = Pool.new()
+  raffle = open_on_list(edit pool, [4, 1, 6])
+  expect shortfall(edit pool, raffle, 3) == "1 of 11"
+  pool.feed(Digits.of(11, [4]))
+  expect shortfall(edit pool, raffle, 3) == "1 of 5"
+  expect shown(pool.winners(raffle)) == "option 1"
+  pool.feed(Digits.of(5, [3]))
+  expect shown(pool.draw_places(raffle, 3)) == "option 1, option 2, option 0"
+  expect pool.transcript().contains("\nend with 3 results, value 1, size 3 and")
+  expect_replays(pool)
+}
+
+test "a rejected place keeps its remainder, and each place is one result" {
+  var pool = Pool.new()
+  pool.feed(Digits.dice(6, [6]))
+  raffle = open_on_range(edit pool, 1, 4)
+  expect shortfall(edit pool, raffle, 4) == "2 of 4"
+  expect_replays(pool)
+  pool.feed(Digits.dice(6, [2, 5]))
+  expect shown(pool.draw_places(raffle, 4)) == "3, 2, 4, 1"
+  expect pool.results() == pool.winners(raffle)
+  expect pool.transcript().contains("\nend with 4 results, value 1, size 3 and")
+  figures = pool.figures()
+  expect (figures.results, figures.rejections) == (4, 1)
+  expect "{figures}".contains("= 4.585 delivered + 1.585 lost")
+  expect_replays(pool)
 }
