@@ -223,19 +223,24 @@ pub fn Pool.draw_series(edit self, requests: [Request], edit results: List<Outco
 // Returns how many more digits of this base would give a request its full headroom. Feeding them
 // first isn't required, but loses fewer bits than waiting to be asked.
 pub fn Pool.digits_wanted(self, request: Request, base: Base) -> Int {
-  claim result >= 0 and not @is_short_with(result, base, request)
-  claim every fewer in 0..result { @is_short_with(fewer, base, request) }
+  claim @is_fewest_wanted(result, base, request.odds)
 
-  var size = @reservoir.topped_up(request.odds).0.size, count = 0
-  while reservoir.wants_more(size, request.odds.tickets, @reservoir.headroom) {
+  @digits_wanted_at(request.odds, base)
+}
+
+fn Pool.digits_wanted_at(self, odds: Odds, base: Base) -> Int {
+  claim @is_fewest_wanted(result, base, odds)
+
+  var size = @reservoir.topped_up(odds).0.size, count = 0
+  while reservoir.wants_more(size, odds.tickets, @reservoir.headroom) {
     invariant count >= 0 and size.value() >= 1
-    invariant reservoir.is_short(size.value(), request.odds.tickets.value(), @reservoir.headroom)
-      == @is_short_with(count, base, request)
-    invariant if @is_short_with(count, base, request) {
+    invariant reservoir.is_short(size.value(), odds.tickets.value(), @reservoir.headroom)
+      == @is_short_with(count, base, odds)
+    invariant if @is_short_with(count, base, odds) {
       size.value() == @reservoir.whole_size() * big.power(base, count)
     }
 
-    invariant every fewer in 0..count { @is_short_with(fewer, base, request) }
+    invariant every fewer in 0..count { @is_short_with(fewer, base, odds) }
 
     size = size.mul_int(base)
     count += 1
@@ -306,10 +311,16 @@ spec fn are_answers(entries: [Entry], requests: [Request], results: [Outcome]) -
   }
 }
 
-// Whether a request would still lack headroom after `count` more digits.
-spec fn Pool.is_short_with(self, count: Int, base: Int, request: Request) -> Bool {
+spec fn Pool.is_fewest_wanted(self, count: Int, base: Int, odds: Odds) -> Bool {
+  count >= 0
+    and not @is_short_with(count, base, odds)
+    and every fewer in 0..count { @is_short_with(fewer, base, odds) }
+}
+
+// Whether a draw would still lack headroom after `count` more digits.
+spec fn Pool.is_short_with(self, count: Int, base: Int, odds: Odds) -> Bool {
   size = @reservoir.whole_size() * big.power(base, count)
-  reservoir.is_short(size, request.odds.tickets.value(), @reservoir.headroom)
+  reservoir.is_short(size, odds.tickets.value(), @reservoir.headroom)
 }
 
 // The lines of a pool's transcript, apart from the blank ones.

@@ -31,6 +31,11 @@ fn Pool.draw_place(edit self, number: Int) fails BadRaffle | NeedMore {
   if not has_winner { fail @need_for(@raffles[at].odds()) }
 }
 
+// Returns how many more digits of this base would give a raffle's next place its full headroom.
+pub fn Pool.digits_wanted_for_place(self, number: Int, base: Base) -> Int fails BadRaffle {
+  @digits_wanted_at(@raffles[@raffle_index(number)].odds(), base)
+}
+
 // Returns the winners of the places that have been drawn, in order.
 pub fn Pool.winners(self, number: Int) -> List<Outcome> fails BadRaffle {
   @raffles[@raffle_index(number)].winners

@@ -123,6 +123,7 @@ test "after running short, the same request carries on in lowest terms" {
   pool.feed(Digits.of(11, [4]))
   expect shortfall(edit pool, raffle, 3) == "1 of 5"
   expect shown(pool.winners(raffle)) == "option 1"
+  expect pool.digits_wanted_for_place(raffle, 6) == 9
   pool.feed(Digits.of(5, [3]))
   expect shown(pool.draw_places(raffle, 3)) == "option 1, option 2, option 0"
   expect pool.transcript().contains("\nend with 3 results, value 1, size 3 and")
@@ -143,4 +144,20 @@ test "a rejected place keeps its remainder, and each place is one result" {
   expect (figures.results, figures.rejections) == (4, 1)
   expect "{figures}".contains("= 4.585 delivered + 1.585 lost")
   expect_replays(pool)
+}
+
+test "the next place wants what its choice would, until no place is left" {
+  var pool = rolled(1)
+  raffle = open_on_list(edit pool, [4, 0, 1, 6])
+  var weights: List<Int> = [4, 0, 1, 6]
+  base = each(2, 6, 7)
+  for count in 1..=3 {
+    expect pool.digits_wanted_for_place(raffle, base)
+      == pool.digits_wanted(Request.choice(weights), base)
+    :option(winner) = pool.draw_places(raffle, count)[count - 1] else panic("a list has options")
+    weights[winner] = 0
+  }
+
+  expect pool.digits_wanted_for_place(raffle, base) fails :too_few_entrants
+  expect pool.digits_wanted_for_place(2, base) fails :unknown_raffle(2)
 }
