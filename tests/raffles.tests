@@ -161,3 +161,93 @@ test "the next place wants what its choice would, until no place is left" {
   expect pool.digits_wanted_for_place(raffle, base) fails :too_few_entrants
   expect pool.digits_wanted_for_place(2, base) fails :unknown_raffle(2)
 }
+
+// Draws 6 of 49, and runs short twice on the way.
+fn lottery() -> Pool {
+  var pool = rolled(1)
+  raffle = open_on_range(edit pool, 1, 49)
+  expect shortfall(edit pool, raffle, 6) == "19 of 47" and shown(pool.winners(raffle)) == "18, 11"
+  pool.feed(Digits.dice(6, [6, 6, 6]))
+  expect shortfall(edit pool, raffle, 6) == "1 of 45"
+  expect shown(pool.winners(raffle)) == "18, 11, 45, 20"
+  pool.feed(Digits.dice(6, [2, 5, 3, 1, 4, 6]))
+  expect shown(pool.draw_places(raffle, 6)) == "18, 11, 45, 20, 14, 48"
+  pool
+}
+
+test "a lottery is drawn across several feeds" {
+  pool = lottery()
+  expect pool.transcript().contains("\nend with 6 results, value 17, size 23 and")
+  expect_replays(pool)
+}
+
+test "a replay refuses a changed winner, a changed range or a place out of turn" {
+  text = lottery().transcript()
+  (honest, forged, reason) = each(
+    ("result 2: 11", "result 2: 18", `this should say "result 2: 11"`),
+    ("1 to 49", "1 to 50", `this should say "tickets: 50, one for each number that's left"`),
+    ("place 2 of", "place 1 of", `this should say "draw place 2 of raffle 1"`),
+    ("place 2 of", "place 49 of", `this should say "draw place 2 of raffle 1"`),
+    ("2 of raffle 1", "2 of raffle 2", "there's no raffle 2"),
+    ("2 of raffle 1", "2 of raffle one", "this can't be read"),
+    ("feed base 6 digits 2 0 3 5 1 4", "", "too few digits have been fed to attempt this draw"),
+  )
+
+  expect refusal(text.replace(honest, forged)).ends_with(": {reason}")
+}
+
+test "a replay refuses a place whose raffle wasn't opened, or has none left" {
+  entries = lottery().transcript().split_text("\n\n").map(entry => "{entry}")
+  expect refusal(entries.filter(entry => not entry.starts_with("open")).join("\n\n"))
+    == "line 9: there's no raffle 1"
+
+  var pool = Pool.new()
+  raffle = open_on_list(edit pool, [0, 3])
+  _ = pool.draw_places(raffle, 1)
+  expect refusal(pool.transcript().replace("end with", "draw place 2 of raffle 1\nend with"))
+    .ends_with(": a raffle has only one place for each entrant whose weight is above 0")
+}
+
+test "raffles on the same entrants are separate, and carry on after a pasted replay" {
+  var pool = rolled(2)
+  (first, second) = (open_on_list(edit pool, [5, 3, 2]), open_on_list(edit pool, [5, 3, 2]))
+  expect shown(pool.draw_places(first, 1)) == "option 0" and not pool.flip(1, 3)
+  expect shown(pool.draw_places(second, 2)) == "option 1, option 0"
+  expect_replays(pool)
+
+  var again = draws.replay(pool.transcript().replace(" ", "\u{a0}"))
+  expect_same_raffles(pool, again)
+  expect shown(again.draw_places(first, 2)) == "option 0, option 1"
+  expect again.transcript()
+    .ends_with("\nend with 5 results, value 181085, size 431901 and 3 digits waiting\n")
+  expect_replays(again)
+}
+
+test "a few winners are drawn from a huge range" {
+  var pool = rolled(25)
+  raffle = pool.open_raffle(Request.of(:range(Integer.from_int(1), Integer.from_int(10).pow(30))))
+  expect pool.draw_places(raffle, 3).map(winner => "{winner}") == [
+    "351302200542969289549341982870",
+    "456412355391889689774314981982",
+    "743677651952613530839279381306",
+  ]
+
+  expect pool.figures().digits_waiting == 26
+  expect draws.replay(pool.transcript(), max_number_length: 30) fails draws.BadTranscript {
+    fault: :number_too_long(30),
+    ..,
+  }
+
+  expect_same_raffles(pool, draws.replay(pool.transcript(), max_number_length: 31))
+}
+
+test "weights that are too large for an Int are put in lowest terms too" {
+  var pool = rolled(25), plain = rolled(25)
+  weights: List<Int> = [4, 0, 6, 1, 12]
+  scale = Integer.from_int(10).pow(30)
+  raffle = pool.open_raffle(Request.of(:choice(weights.map(weight => scale.mul_int(weight)))))
+  expect open_on_list(edit plain, weights) == raffle
+  expect pool.draw_places(raffle, 4) == plain.draw_places(raffle, 4)
+  expect pool.figures() == plain.figures()
+  expect_replays(pool)
+}
