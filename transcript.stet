@@ -81,7 +81,8 @@ fn write_raffle<P: Page>(number: Size, entrants: Question, edit page: P) fails P
   } else {
     page.put("  A place passes over this raffle's earlier winners, whose weights now count as 0.")
     page.put("  Each weight that's left is divided by the greatest common factor of all that are")
-    page.put("  left, and its option holds that many tickets, in the order of this list.")
+    page.put("  left, and its option holds that many tickets, in the order of this list. So an")
+    page.put("  option's first ticket is the weight left before it, divided by that factor.")
   }
 }
 

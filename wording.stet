@@ -119,7 +119,8 @@ pub spec fn rule_lines(entrants: Question) -> [List<u8>] {
     [
       "  A place passes over this raffle's earlier winners, whose weights now count as 0.",
       "  Each weight that's left is divided by the greatest common factor of all that are",
-      "  left, and its option holds that many tickets, in the order of this list.",
+      "  left, and its option holds that many tickets, in the order of this list. So an",
+      "  option's first ticket is the weight left before it, divided by that factor.",
     ]
   }
 }

@@ -1,7 +1,7 @@
 import big { Integer }
 import draws { BadTranscript, Digits, Headroom, Pool, Request }
 import ./sessions { Step }
-import ./transcript { worked }
+import ./transcript { worked, worked_raffles }
 
 pub fn refusal(text: Str) -> Text {
   _ = draws.replay(text) catch e { return "{e}" }
@@ -17,7 +17,8 @@ test "any session replays to the same results" (headroom: Headroom, steps: List<
 }
 
 test "a long session with many rejections replays" {
-  pool = sessions.after(each(1, draws.default_headroom), sessions.many_small_steps())
+  steps = each(sessions.many_small_steps(), sessions.many_raffle_steps())
+  pool = sessions.after(each(1, draws.default_headroom), steps)
   expect draws.replay(pool.transcript()).results() == pool.results()
 }
 
@@ -50,8 +51,16 @@ test "a change to any number in the working is noticed" {
   }
 }
 
+test "so is a change to any number of a raffle" {
+  for at, byte in worked_raffles.bytes {
+    if not byte.is_digit() { continue }
+    changed = "{worked_raffles[..at]}{(byte - '0' + 1) % 10}{worked_raffles[at + 1..]}"
+    expect draws.replay(changed) fails BadTranscript { .. }
+  }
+}
+
 test "a missing or repeated line is noticed" {
-  lines = worked.lines().filter(line => not line.is_blank())
+  lines = each(worked, worked_raffles).lines().filter(line => not line.is_blank())
   for at in 0..lines.size {
     expect draws.replay((lines[..at] + lines[at + 1..]).join("\n")) fails BadTranscript { .. }
     expect draws.replay((lines[..at + 1] + lines[at..]).join("\n")) fails BadTranscript { .. }
@@ -87,7 +96,7 @@ fn words_of(text: Str) -> List<Text> {
 type Damage = number(Int) | long_number(i128) | text(Text)
 
 test "a damaged transcript is refused, unless it's still true" (changes: List<(u16, Damage)>) {
-  var words = worked.replace("\n", " \n ").split(' ').map(word => "{word}")
+  var words = each(worked, worked_raffles).replace("\n", " \n ").split(' ').map(word => "{word}")
   for (at, damage) in changes {
     words[at % words.size] = match damage {
       :number(number) => "{number}"

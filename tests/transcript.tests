@@ -1,5 +1,5 @@
 import big { Integer }
-import draws { Digits, Headroom, Pool }
+import draws { Digits, Headroom, Pool, Request }
 import ./sessions { Step }
 
 // Its sums were checked by hand.
@@ -60,6 +60,77 @@ test "a transcript works through each feed, rejection and result" {
   expect pool.transcript() == worked
 }
 
+// Its sums were checked by hand too.
+pub const worked_raffles: Str = """
+  headroom 1
+    The pool is a value below a size. It starts with value 0 and size 1.
+    A draw takes waiting digits, oldest first, until the size is a multiple of its
+    tickets, or is at least tickets * headroom, or no digits are left.
+    Digits, tickets and options count from 0, so a die's 1 is the digit 0.
+
+  feed base 10 digits 4 1 9 3
+
+  open raffle 1 on choice 4 1 0 6
+    A place passes over this raffle's earlier winners, whose weights now count as 0.
+    Each weight that's left is divided by the greatest common factor of all that are
+    left, and its option holds that many tickets, in the order of this list. So an
+    option's first ticket is the weight left before it, divided by that factor.
+
+  open raffle 2 on range 11 to 15
+    A place passes over this raffle's earlier winners. Each number that's left holds
+    one ticket, in order. So the winner is the range's lowest number, plus the ticket,
+    plus the count of earlier winners that are below it.
+
+  draw place 1 of raffle 1
+    tickets: weight left 11 / common factor 1 = 11
+    take 4: value 0 * 10 + 4 = 4, size 1 * 10 = 10
+    take 1: value 4 * 10 + 1 = 41, size 10 * 10 = 100
+    deal: size 100 = 11 * 9 + 1, so 9 to each ticket
+    find: value 41 = 4 * 9 + 5, so ticket 4, and option 1 holds ticket 4
+    holder: weight left before it 4 / 1 = 4, its own weight 1 / 1 = 1
+    keep: value 41 - 4 * 9 = 5, size 1 * 9 = 9
+    result 1: option 1
+
+  draw place 2 of raffle 1
+    tickets: weight left 10 / common factor 2 = 5
+    deal: size 9 = 5 * 1 + 4, so 1 to each ticket
+    reject: value 5 is at least 5 * 1, so it's in no ticket
+    keep: value 5 - 5 * 1 = 0, size 9 - 5 * 1 = 4
+    take 9: value 0 * 10 + 9 = 9, size 4 * 10 = 40
+    deal: size 40 = 5 * 8 + 0, so 8 to each ticket
+    find: value 9 = 1 * 8 + 1, so ticket 1, and option 0 holds tickets 0 to 1
+    holder: weight left before it 0 / 2 = 0, its own weight 4 / 2 = 2
+    keep: value 9 - 0 * 8 = 9, size 2 * 8 = 16
+    result 2: option 0
+
+  draw place 1 of raffle 2
+    tickets: 5, one for each number that's left
+    deal: size 16 = 5 * 3 + 1, so 3 to each ticket
+    find: value 9 = 3 * 3 + 0, so ticket 3, and 11 + 3 + 0 passed over = 14
+    keep: value 9 - 3 * 3 = 0, size 1 * 3 = 3
+    result 3: 14
+
+  draw place 2 of raffle 2
+    tickets: 4, one for each number that's left
+    take 3: value 0 * 10 + 3 = 3, size 3 * 10 = 30
+    deal: size 30 = 4 * 7 + 2, so 7 to each ticket
+    find: value 3 = 0 * 7 + 3, so ticket 0, and 11 + 0 + 0 passed over = 11
+    keep: value 3 - 0 * 7 = 3, size 1 * 7 = 7
+    result 4: 11
+
+  end with 4 results, value 3, size 7 and 0 digits waiting
+
+  """
+
+test "a transcript explains each raffle once, and works through each place" {
+  var pool = Pool.new(headroom: 1)
+  pool.feed(Digits.parse(10, "4193"))
+  list = pool.open_raffle(Request.choice([4, 1, 0, 6]))
+  range = pool.open_raffle(Request.range(11, 15))
+  _ = (pool.draw_places(list, 2), pool.draw_places(range, 2))
+  expect pool.transcript() == worked_raffles
+}
+
 test "an outcome with one ticket names just that one" {
   var pool = Pool.new()
   pool.feed(Digits.dice(6, [2]))
@@ -69,6 +140,12 @@ test "an outcome with one ticket names just that one" {
 
 // Works out text such as "value 7 - 2 * 3", and ignores its words.
 fn evaluate(text: Str) -> Integer {
+  if text.cut('/') is (dividend, some(divisor)) {
+    division = evaluate(dividend).div_rem_floor(evaluate(divisor)) else panic("it divides by 0")
+    expect division.remainder.is_zero()
+    return division.quotient
+  }
+
   var total = Integer.from_int(0), term = Integer.from_int(1)
   for word in text.words() {
     if word == "+" or word == "-" {
