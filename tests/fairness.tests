@@ -94,3 +94,65 @@ test "draws that use up a pool exactly give every string its own results" {
 
   expect seen.size == string_count
 }
+
+// Returns the next place's winner, and notes each time that it was asked for more on the way.
+fn next_winner(edit pool: Pool, edit unfed: List<Digits>, edit events: Text) -> Outcome? {
+  count = pool.winners(1).size + 1
+  loop {
+    return pool.draw_places(1, count).last() catch draws.NeedMore(need) {
+      pool.feed(try unfed.pop())
+      events.add("asked with {need.size}, ")
+      continue
+    }
+  }
+}
+
+test "after any past, each place has exactly its odds among those who are left" {
+  set_time_limit(120s)
+  user = each(User.feeds_at_the_start, User.feeds_when_asked)
+  headroom = each(1, draws.default_headroom)
+  entrants = each(
+    Case { request: Request.range(-1, 2), weights: [("-1", 1), ("0", 1), ("1", 1), ("2", 1)] },
+    Case {
+      request: Request.choice([4, 0, 1, 6, 2]),
+      weights: [
+        ("option 0", 4),
+        ("option 1", 0),
+        ("option 2", 1),
+        ("option 3", 6),
+        ("option 4", 2),
+      ],
+    },
+  )
+
+  // A past is the events so far, and the winners among them.
+  var counts = Map<(Text, List<Text>), Map<Text, Int>>()
+  for number in 0..string_count {
+    var pool = Pool.new(headroom), unfed = digit_string(number), events = "", won = List<Text>()
+    if user is :feeds_at_the_start {
+      while unfed.pop() is some(digits) { pool.feed(digits) }
+    }
+
+    _ = pool.open_raffle(entrants.request)
+    for _ in 0..4 {
+      winner = next_winner(edit pool, edit unfed, edit events) else break
+      counts.get_or_insert((events, won), Map()).increment("{winner}")
+      won.push("{winner}")
+
+      // Another draw comes between the places, unless the pool is too small for it.
+      between = ("{pool.flip(1, 2)}") catch _ { "no flip" }
+      events.add("{winner}, {between}, ")
+    }
+  }
+
+  for (_, won), seen in counts {
+    left = entrants.weights.filter(((outcome, _)) => not won.has(outcome))
+    total_weight = left.sum(((_, weight)) => weight)
+    for (outcome, weight) in left {
+      expect (seen.get(outcome) else 0) * total_weight == weight * seen.values().sum()
+    }
+  }
+
+  // The digits run out before some rare orders end, but each place has to have been tried.
+  expect every earlier in 0..4 { counts.keys().any(((_, won)) => won.size == earlier) }
+}

@@ -1,6 +1,7 @@
 import big { Integer }
-import draws { BadRaffle, BadRequest, Digits, Outcome, Pool, Request }
+import draws { BadRaffle, BadRequest, Digits, Headroom, Outcome, Pool, Request }
 import ./replay { refusal }
+import ./sessions { Step }
 
 // Feeds the rolls 3 1 4 6 2 5, this many times.
 fn rolled(times: Size) -> Pool {
@@ -250,4 +251,23 @@ test "weights that are too large for an Int are put in lowest terms too" {
   expect pool.draw_places(raffle, 4) == plain.draw_places(raffle, 4)
   expect pool.figures() == plain.figures()
   expect_replays(pool)
+}
+
+fn expect_places_stand(headroom: Headroom, steps: [Step], stop: Size) {
+  (earlier, later) = (sessions.after(headroom, steps[..stop]), sessions.after(headroom, steps))
+  for number in 1..=earlier.raffle_count() {
+    (first, all) = (earlier.winners(number), later.winners(number))
+    expect later.entrants(number) == earlier.entrants(number) and all[..first.size] == first
+    expect Set.of(all.map(winner => "{winner}")).size == all.size
+  }
+
+  expect_replays(later)
+}
+
+test "nobody wins twice, and no place changes" (headroom: Headroom, steps: List<Step>) {
+  expect_places_stand(headroom, steps, steps.size / 2)
+}
+
+test "nor in a long session" {
+  expect_places_stand(1, sessions.many_raffle_steps(), each(100, 1000))
 }

@@ -24,11 +24,22 @@ test "a long range that's rejected again and again is cheap to refuse" {
   expect cost_of_refusing(text) < 1000 * text.size
 }
 
+// A raffle's opening is true, so that the replay gets as far as its first place.
+fn entry_for(asked: Str) -> Text {
+  entrants = asked.strip_prefix("raffle on ") else return "draw {asked}"
+  var pool = Pool.new()
+  _ = pool.open_raffle(
+    if entrants.starts_with("range") { Request.range(0, 0) } else { Request.choice([1]) }
+  )
+  rules = pool.transcript().lines()[7..].filter(line => line.starts_with("  ")).join("\n")
+  "open raffle 1 on {entrants}\n{rules}\ndraw place 1 of raffle 1"
+}
+
 // In a request, N stands for a long number and W for many short ones. The digits are the highest
 // that there are, so that attempts are rejected.
 fn costly(headroom: draws.Headroom, request: Str, number_length: Size, scale: Size) -> Text {
   asked = request.replace("N", "5".repeat(number_length)).replace("W", " 1".repeat(scale))
-  forged(headroom, "feed base 7 digits{" 6".repeat(3 * scale)}\ndraw {asked}")
+  forged(headroom, "feed base 7 digits{" 6".repeat(3 * scale)}\n{entry_for(asked)}")
 }
 
 test "whatever is asked, the cost of refusing grows no faster than the text" {
@@ -42,6 +53,9 @@ test "whatever is asked, the cost of refusing grows no faster than the text" {
     "choice N W",
     "choice W N",
     "choice W",
+    "raffle on range 1 to N",
+    "raffle on choice N W",
+    "raffle on choice W",
   )
 
   // The number either stays as it is, or grows with the rest of the text.
