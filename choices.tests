@@ -13,3 +13,14 @@ test "choices that are nearly alike are each kept, and just once" {
 
   expect choices.by_hash.size == 1000
 }
+
+test "a raffle isn't opened on another list that has its hash" {
+  (first, second) = (Request.choice([1, 2]), Request.choice(each([2, 4], [2, 1])))
+  packed = second.packed else panic("a choice has packed weights")
+  var choices = Choices {
+    by_hash: Map(),
+    raffles: Map.of_pairs([(packed.hash, Raffle.new(first))]),
+  }
+
+  expect choices.new_raffle(second) == Raffle.new(second)
+}

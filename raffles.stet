@@ -5,10 +5,9 @@ part of draws
 // Opens a raffle, and returns its number, which counts from 1. Its entrants are a choice's options
 // or a range's numbers, and are fixed from now on. This takes no digits.
 pub fn Pool.open_raffle(edit self, entrants: Request) -> Size fails BadRaffle {
-  if entrants.question is :flip(_, _) { fail :flip_has_no_entrants }
-  shared = @choices.share(entrants)
-  @raffles.push(Raffle.new(shared))
-  @history.push(:opened(@raffles.size, shared))
+  opened = @choices.new_raffle(entrants)
+  @history.push(:opened(@raffles.size + 1, opened.entrants))
+  @raffles.push(opened)
   @raffles.size
 }
 
