@@ -15,6 +15,17 @@ pub fn greatest_common_divisor(a: Integer, b: Integer) -> Integer {
   a.magnitude.gcd(b.magnitude).to_integer()
 }
 
+// The same, for a caller that won't go on to divide both numbers by it.
+pub fn checked_gcd(a: Integer, b: Integer) -> Integer {
+  proved require a.value() >= 0, b.value() >= 0
+  claim is_gcd(result.value(), a.value(), b.value())
+
+  divisor = greatest_common_divisor(a, b)
+  if not a.is_zero() { _ = divide_exactly(a, divisor) }
+  if not b.is_zero() { _ = divide_exactly(b, divisor) }
+  divisor
+}
+
 fn euclid(a: Int, b: Int) -> Int {
   proved require a >= 0, b >= 0
   claim result == gcd(a, b)
@@ -48,13 +59,36 @@ pub spec fn gcd(a: Int, b: Int) -> Int {
   if b <= 0 { a } else { gcd(b, a % b) }
 }
 
+// That it's the greatest is only known for numbers that fit in an Int.
+pub spec fn is_gcd(divisor: Int, a: Int, b: Int) -> Bool {
+  divisor >= 0
+    and divides(divisor, a)
+    and divides(divisor, b)
+    and if a <= Int.max_value() and b <= Int.max_value() {
+      divisor == gcd(a, b) <= Int.max_value()
+    } else {
+      true
+    }
+}
+
+pub spec fn divides(divisor: Int, number: Int) -> Bool {
+  if divisor == 0 { number == 0 } else { number % divisor == 0 }
+}
+
+pub proof fn divisors_carry_over(a: Int, b: Int, c: Int) {
+  require a >= 0, b >= 0, c >= 0, divides(a, b), divides(b, c)
+  claim divides(a, c)
+
+  if a > 0 and b > 0 { prove c == a * (b / a * (c / b)) }
+}
+
 pub spec fn gcd_of(numbers: [Integer]) -> Int {
   last = numbers.last() else return 0
   gcd(gcd_of(numbers[..numbers.size - 1]), last.value())
 }
 
 // Whatever divides the same multiple of two numbers divides that multiple of their gcd.
-proof fn gcd_is_greatest(a: Int, b: Int, times: Int, divisor: Int) {
+pub proof fn gcd_is_greatest(a: Int, b: Int, times: Int, divisor: Int) {
   require a >= 0,
     b >= 0,
     times >= 0,

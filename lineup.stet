@@ -4,8 +4,10 @@
 // A range is one leaf until its winners split it. A lineup never changes, and the one that follows
 // it shares all but one path, so raffles on the same list can start from the same tree.
 
+part proofs/lineup
+
 import big { Integer }
-import ./divisors { greatest_common_divisor }
+import ./divisors { checked_gcd, divides, divisors_carry_over, gcd_is_greatest, is_gcd }
 import ./leftover { divide }
 
 pub type Lineup {
@@ -15,6 +17,16 @@ pub type Lineup {
   height: Size,
   parts: Parts,
 }
+  claim @count.value() >= 1 and @total.value() >= 0 and @factor.value() >= 0
+  claim (@factor.value() == 0) == (@total.value() == 0)
+  claim match @parts {
+    :run(length) => 0 <= length.value() <= @count.value()
+      and @total.value() == length.value() * @factor.value()
+      and (length.value() == 0) == (@factor.value() == 0)
+    :halves(left, right) => @count.value() == left.count.value() + right.count.value()
+      and @total.value() == left.total.value() + right.total.value()
+      and is_gcd(@factor.value(), left.factor.value(), right.factor.value())
+  }
 
 type Parts =
   | run(Integer)  // This many come first, and each weighs `factor`. Any others weigh 0.
@@ -27,10 +39,20 @@ const zero = Integer.from_int(0)
 const one = Integer.from_int(1)
 
 // Lines up `count` entrants who each weigh 1.
-pub fn Lineup.equal(count: Integer) -> Frozen<Lineup> { run(count, one, count) }
+pub fn Lineup.equal(count: Integer) -> Frozen<Lineup> {
+  proved require count.value() >= 1
+  claim result.count.value() == count.value() == result.total.value()
+  claim every weight in result.weights() { weight == 1 }
 
+  run(count, one, count)
+}
+
+// allow(deep-input): each call halves the list.
 pub fn Lineup.weighted(weights: [Integer]) -> Frozen<Lineup> {
   require not weights.is_empty()
+  proved require every weight in weights { weight.value() >= 0 }
+  claim result.weights() == weights.map(weight => weight.value())
+  claim terminates
 
   if weights is [weight] {
     return run(if weight.is_zero() { zero } else { one }, weight, one)
@@ -42,6 +64,12 @@ pub fn Lineup.weighted(weights: [Integer]) -> Frozen<Lineup> {
 
 // Lays the weights end to end, and returns the entrant whose weight covers this point.
 pub fn Lineup.entrant_at(self, point: Integer) -> Entrant {
+  proved require 0 <= point.value() < @total.value()
+  claim 0 <= result.position.value() < @count.value()
+  claim result.start.value() == @weights()[..result.position.value()].sum()
+  claim result.weight.value() == @weights()[result.position.value()]
+  claim result.start.value() <= point.value() < result.start.value() + result.weight.value()
+
   match @parts {
     :run(_) => {
       position = divide(point, @factor).quotient
@@ -59,8 +87,11 @@ pub fn Lineup.entrant_at(self, point: Integer) -> Entrant {
   }
 }
 
-// Returns the lineup with this entrant's weight set to 0. It has to be above 0 now.
+// Returns the lineup with this entrant's weight set to 0.
 pub fn Lineup.without(self, position: Integer) -> Frozen<Lineup> {
+  proved require 0 <= position.value() < @count.value(), @weights()[position.value()] > 0
+  claim result.weights() == @weights().with_item_at(position.value(), 0)
+
   match @parts {
     :run(length) => {
       next = position.add_int(1)
@@ -78,15 +109,22 @@ pub fn Lineup.without(self, position: Integer) -> Frozen<Lineup> {
 
 // Of `count` entrants, the first `length` have this weight, and the rest have 0.
 fn run(length: Integer, weight: Integer, count: Integer) -> Frozen<Lineup> {
-  factor = if length.is_zero() { zero } else { weight }
+  proved require 0 <= length.value() <= count.value(), count.value() >= 1
+  proved require weight.value() >= 1 or weight.value() == length.value() == 0
+  claim result.weights() == run_weights(length.value(), weight.value(), count.value())
+  claim result.total.value() == length.value() * weight.value()
+
+  factor = if length.is_zero() { zero } else { copy weight }
   Frozen.of(Lineup { count, total: length.mul(weight), factor, height: 0, parts: :run(length) })
 }
 
 fn joined(take left: Frozen<Lineup>, take right: Frozen<Lineup>) -> Frozen<Lineup> {
+  claim result.weights() == (old left).weights() + (old right).weights()
+
   Frozen.of(Lineup {
     count: left.count.add(right.count),
     total: left.total.add(right.total),
-    factor: greatest_common_divisor(left.factor, right.factor),
+    factor: checked_gcd(left.factor, right.factor),
     height: max(left.height, right.height) + 1,
     parts: :halves(left, right),
   })
@@ -94,6 +132,8 @@ fn joined(take left: Frozen<Lineup>, take right: Frozen<Lineup>) -> Frozen<Lineu
 
 // Joins two lineups whose heights differ by up to 2, with the rotations of an AVL tree.
 fn balanced(take left: Frozen<Lineup>, take right: Frozen<Lineup>) -> Frozen<Lineup> {
+  claim result.weights() == (old left).weights() + (old right).weights()
+
   if left.height > right.height + 1 and left.parts is :halves(outer, inner) {
     if inner.height > outer.height and inner.parts is :halves(first, second) {
       return joined(joined(outer, first), joined(second, right))
@@ -115,11 +155,33 @@ fn balanced(take left: Frozen<Lineup>, take right: Frozen<Lineup>) -> Frozen<Lin
 
 // The claims are written in terms of these definitions.
 
+pub spec fn Lineup.weights(self) -> [Int] {
+  claim result.size == @count.value() and result.sum() == @total.value()
+  claim every weight in result { weight >= 0 }
+
+  match @parts {
+    :run(length) => run_weights(length.value(), @factor.value(), @count.value())
+    :halves(left, right) => left.weights() + right.weights()
+  }
+}
+
+spec fn run_weights(length: Int, weight: Int, count: Int) -> [Int] {
+  claim result.size == max(count, 0)
+  claim every at, item in result {
+    item == if at < length { weight } else { 0 }
+  }
+
+  claim if 0 <= length and 0 <= count { result.sum() == min(length, count) * weight }
+
+  if count <= 0 { return [] }
+  run_weights(length, weight, count - 1) + [if count <= length { weight } else { 0 }]
+}
+
 // The total weight of the entrants before this position.
 pub spec fn Lineup.weight_before(self, position: Int) -> Int {
-  match @parts {
-    :run(length) => min(max(position, 0), length.value()) * @factor.value()
-    :halves(left, right) =>
-      left.weight_before(position) + right.weight_before(position - left.count.value())
-  }
+  @weights()[..min(max(position, 0), @count.value())].sum()
+}
+
+pub spec fn Lineup.has_int_weights(self) -> Bool {
+  every weight in @weights() { weight <= Int.max_value() }
 }

@@ -8,6 +8,9 @@ import ./lineup { Lineup }
 pub type Odds { pub readonly tickets: Integer, layout: Layout }
   claim @tickets.value() >= 1
   claim if @layout is :weighted(starts) { runs_up_to(starts, @tickets.value()) }
+  claim if @layout is :lined_up(lineup) {
+    lineup.factor.value() >= 1 and @tickets.value() * lineup.factor.value() == lineup.total.value()
+  }
 
 // A weighted layout lists each outcome's first ticket, and then the number of tickets. In a lineup,
 // a ticket stands for as much weight as the common factor.
@@ -67,8 +70,23 @@ pub fn Odds.weighted(weights: [Integer]) -> Odds {
 // Returns the odds that `weighted` would give a lineup's weights, without listing them.
 pub fn Odds.among(lineup: Frozen<Lineup>) -> Odds {
   proved require lineup.total.value() > 0
+  claim result.are_odds_of(lineup.weights())
+  claim if lineup.has_int_weights() { result.is_in_lowest_terms() }
 
-  Odds { tickets: divide_exactly(lineup.total, lineup.factor), layout: :lined_up(lineup) }
+  odds = Odds { tickets: divide_exactly(lineup.total, lineup.factor), layout: :lined_up(lineup) }
+  prove every outcome, weight in lineup.weights() {
+    odds.tickets_of(outcome) * lineup.factor.value() == weight
+  } by {
+    odds.follows(lineup, outcome)
+  }
+
+  prove every size in 1..odds.tickets.value() {
+    if lineup.has_int_weights() { not odds.can_be_met_by(size) }
+  } by {
+    odds.needs_every_ticket_of(lineup, size)
+  }
+
+  odds
 }
 
 // Returns the block that a ticket is in.
@@ -86,6 +104,7 @@ pub fn Odds.block_of(self, ticket: Integer) -> Block {
     }
     :lined_up(lineup) => {
       entrant = lineup.entrant_at(ticket.mul(lineup.factor))
+      proof @follows(lineup, entrant.position.value())
       Block {
         outcome: entrant.position,
         first: divide_exactly(entrant.start, lineup.factor),
@@ -153,6 +172,13 @@ pub spec fn Odds.is_block(self, block: Block) -> Bool {
     and block.count.value() == @tickets_of(outcome)
 }
 
+// An outcome's part of the tickets is exactly its part of the total weight.
+pub spec fn Odds.are_odds_of(self, weights: [Int]) -> Bool {
+  @outcome_count() == weights.size and weights.sum() > 0 and every outcome, weight in weights {
+    @tickets_of(outcome) * weights.sum() == weight * @tickets.value()
+  }
+}
+
 // No pool with fewer values than there are tickets could give these odds exactly.
 pub spec fn Odds.is_in_lowest_terms(self) -> Bool {
   every size in 1..@tickets.value() { not @can_be_met_by(size) }
@@ -188,6 +214,35 @@ pub proof fn Odds.stretches_are_in_order(self, share: Int, outcome: Int, other: 
   claim 0 <= start <= end <= share * @tickets.value()
   claim if outcome < other { end <= share * @first_ticket(other) }
   claim if other < outcome { share * @first_ticket(other + 1) <= start }
+
+  if @layout is :lined_up(lineup) {
+    @follows(lineup, outcome)
+    @follows(lineup, other)
+    prove 0 <= @first_ticket(outcome) <= @first_ticket(outcome + 1) <= @tickets.value()
+    prove if outcome < other {
+      lineup.weight_before(outcome + 1) <= lineup.weight_before(other)
+    }
+
+    prove if other < outcome {
+      lineup.weight_before(other + 1) <= lineup.weight_before(outcome)
+    }
+
+    prove if outcome < other { @first_ticket(outcome + 1) <= @first_ticket(other) }
+    prove if other < outcome { @first_ticket(other + 1) <= @first_ticket(outcome) }
+  }
+}
+
+proof fn Odds.follows(self, lineup: Lineup, outcome: Int) {
+  require @layout is :lined_up(own) and own.value == lineup, 0 <= outcome < lineup.count.value()
+
+  spec factor = lineup.factor.value()
+
+  claim @first_ticket(outcome) * factor == lineup.weight_before(outcome)
+  claim @first_ticket(outcome + 1) * factor == lineup.weight_before(outcome + 1)
+  claim @tickets_of(outcome) * factor == lineup.weights()[outcome]
+
+  lineup.factor_divides_sums(outcome)
+  lineup.factor_divides_sums(outcome + 1)
 }
 
 // If each outcome got a whole part of `size`, the tickets would divide it, so it isn't smaller.
@@ -201,4 +256,19 @@ proof fn Odds.needs_every_ticket(self, weights: [Integer], size: Int) {
   claim not @can_be_met_by(size)
 
   if @can_be_met_by(size) { gcd_of_is_greatest(weights, size, tickets * factor) }
+}
+
+// The same goes for a lineup's odds.
+proof fn Odds.needs_every_ticket_of(self, lineup: Lineup, size: Int) {
+  spec factor = lineup.factor.value()
+  spec tickets = @tickets.value()
+
+  require factor >= 1, 1 <= size < tickets, @outcome_count() == lineup.count.value()
+  require every at, weight in lineup.weights() { weight == @tickets_of(at) * factor }
+
+  claim if lineup.has_int_weights() { not @can_be_met_by(size) }
+
+  if lineup.has_int_weights() and @can_be_met_by(size) {
+    lineup.factor_is_greatest(size, tickets * factor)
+  }
 }
