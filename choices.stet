@@ -1,12 +1,13 @@
 // Lets a history keep just one copy of a choice's weights, however often it's asked for.
 
 import ./history { Entry }
-import ./raffle { BadRaffle, Raffle }
+import ./raffle { BadRaffle, Raffle, as_opened }
 import ./request { Request }
 
 // The first choice that was drawn with each hash, and the first raffle as it was when it opened. A
 // range or a flip has no list, so it isn't here.
 pub type Choices { by_hash: Map<u64, Request>, raffles: Map<u64, Raffle> = Map() }
+  claim every _, raffle in @raffles { as_opened(raffle.entrants) == some(raffle) }
 
 pub fn Choices.new() -> Choices { Choices { by_hash: Map() } }
 
@@ -24,6 +25,10 @@ pub fn Choices.share(edit self, request: Request) -> Request {
 
 // Returns a new raffle, which shares its memory with any that was opened on the same choice.
 pub fn Choices.new_raffle(edit self, entrants: Request) -> Raffle fails BadRaffle {
+  claim fails == (entrants.question is :flip(_, _))
+  claim if fails { identical(self, old self) }
+  claim if succeeds { as_opened(entrants) == some(result) }
+
   packed = entrants.packed else return Raffle.new(entrants)
   if not @raffles.has(packed.hash) { @raffles[packed.hash] = Raffle.new(@share(entrants)) }
   first = @raffles[packed.hash]

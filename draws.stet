@@ -51,6 +51,9 @@ pub unique type Pool {
     and standing.raffles == @raffles
   claim identical(choices_in(@history), some(@choices))
 
+  // Whatever is asked or fed, a raffle keeps its entrants and the places that have been drawn.
+  claim every method { @keeps_places_of(old self) }
+
 // The pool and its waiting digits have `size` possible values, and the draw needs at least
 // `needed`.
 pub type NeedMore { pub readonly size: Integer, pub readonly needed: Integer }

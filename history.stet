@@ -2,7 +2,7 @@
 
 import big { Integer }
 import ./digits { Digits }
-import ./raffle { BadRaffle, Raffle }
+import ./raffle { BadRaffle, Raffle, as_opened }
 import ./request { Outcome, Request }
 import ./reservoir { Attempt, Headroom, Reservoir }
 
@@ -65,7 +65,7 @@ pub fn redone(before: Standing, entry: Entry) -> Standing? {
       if attempts.is_empty() or attempts != draw.attempts { return none }
     }
     :opened(number, entrants) => {
-      after.raffles.push(Raffle.new(entrants) catch _ { return none })
+      after.raffles.push(try as_opened(entrants))
       if number != after.raffles.size { return none }
     }
   }

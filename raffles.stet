@@ -5,6 +5,15 @@ part of draws
 // Opens a raffle, and returns its number, which counts from 1. Its entrants are a choice's options
 // or a range's numbers, and are fixed from now on. This takes no digits.
 pub fn Pool.open_raffle(edit self, entrants: Request) -> Size fails BadRaffle {
+  claim fails == (entrants.question is :flip(_, _))
+  claim if fails { identical(self, old self) }
+  claim if succeeds {
+    result == (old @raffles).size + 1
+      and @raffles == old @raffles + [Raffle.new(entrants)]
+      and @history == old @history + [:opened(result, entrants)]
+      and @reservoir == old @reservoir
+  }
+
   opened = @choices.new_raffle(entrants)
   @history.push(:opened(@raffles.size + 1, opened.entrants))
   @raffles.push(opened)
@@ -16,13 +25,46 @@ pub fn Pool.open_raffle(edit self, entrants: Request) -> Size fails BadRaffle {
 // runs short, the places so far stand. Feed it, and make the same call again.
 pub fn Pool.draw_places(edit self, number: Int, count: Int) -> List<Outcome>
     fails BadRaffle | NeedMore {
+  spec drawn = (old self).winners_of(number).size
+
+  claim (fails BadRaffle(_)) == not (old self).has_places(number, count)
+  claim if fails BadRaffle(_) or count <= drawn { identical(self, old self) }
+  claim @has_only_drawn_places(old self, number)
+  claim if succeeds {
+    @winners_of(number).size == max(drawn, count) and result == @winners_of(number)[..count]
+  }
+
+  claim if fails NeedMore(need) {
+    @winners_of(number).size < count and @lacks_for_place(number, need)
+  }
+
   at = @raffle_index(number)
   @raffles[at].check_count(count)
-  while @raffles[at].winners.size < count { @draw_place(number) }
+  while @raffles[at].winners.size < count {
+    invariant @has_only_drawn_places(old self, number)
+    invariant @winners_of(number).size <= max(drawn, count)
+    invariant if count <= drawn { identical(self, old self) }
+
+    @draw_place(number)
+  }
+
   copy @raffles[at].winners[..count]
 }
 
 fn Pool.draw_place(edit self, number: Int) fails BadRaffle | NeedMore {
+  spec drawn = (old self).winners_of(number).size
+
+  claim (fails BadRaffle(_)) == not (old self).has_places(number, drawn + 1)
+  claim if fails BadRaffle(_) {
+    identical(self, old self)
+  } else {
+    @has_tried_next_place(old self, number)
+  }
+
+  claim @has_only_drawn_places(old self, number)
+  claim @winners_of(number).size == drawn + if succeeds { 1 } else { 0 }
+  claim if fails NeedMore(need) { @lacks_for_place(number, need) }
+
   at = @raffle_index(number)
   draw = Draw.of_place(at + 1, edit @raffles[at], edit @reservoir)
   has_winner = draw.outcome() is not none
@@ -32,11 +74,19 @@ fn Pool.draw_place(edit self, number: Int) fails BadRaffle | NeedMore {
 
 // Returns how many more digits of this base would give a raffle's next place its full headroom.
 pub fn Pool.digits_wanted_for_place(self, number: Int, base: Base) -> Int fails BadRaffle {
+  claim succeeds == @has_places(number, @winners_of(number).size + 1)
+  claim if succeeds {
+    @raffles[number - 1].next_odds() is some(odds) and @is_fewest_wanted(result, base, odds)
+  }
+
   @digits_wanted_at(@raffles[@raffle_index(number)].odds(), base)
 }
 
 // Returns the winners of the places that have been drawn, in order.
 pub fn Pool.winners(self, number: Int) -> List<Outcome> fails BadRaffle {
+  claim succeeds == @has_places(number, 0)
+  claim if succeeds { result == @winners_of(number) }
+
   @raffles[@raffle_index(number)].winners
 }
 
@@ -45,10 +95,68 @@ pub fn Pool.raffle_count(self) -> Size { @raffles.size }
 
 // Returns the range or the choice that a raffle was opened on.
 pub fn Pool.entrants(self, number: Int) -> Question fails BadRaffle {
+  claim succeeds == @has_places(number, 0)
+  claim if succeeds { result == @raffles[number - 1].entrants.question.value }
+
   @raffles[@raffle_index(number)].entrants.question
 }
 
 fn Pool.raffle_index(self, number: Int) -> Size fails BadRaffle {
   if not 1 <= number <= @raffles.size { fail :unknown_raffle(number) }
   number - 1
+}
+
+// The claims are written in terms of these definitions.
+
+// Whether there's such a raffle, and it has this many places, drawn or not.
+spec fn Pool.has_places(self, number: Int, count: Int) -> Bool {
+  1 <= number <= @raffles.size
+    and 0 <= count <= raffle.places_in(@raffles[number - 1].entrants.question)
+}
+
+spec fn Pool.winners_of(self, number: Int) -> [Outcome] {
+  if 1 <= number <= @raffles.size { @raffles[number - 1].winners } else { [] }
+}
+
+spec fn Pool.keeps_places_of(self, before: Pool) -> Bool {
+  before.raffles.size <= @raffles.size and every at, earlier in before.raffles {
+    @raffles[at].entrants == earlier.entrants and earlier.winners.is_prefix_of(@raffles[at].winners)
+  }
+}
+
+// All that has happened since `before` is draws of this raffle's places. Each winner is one result.
+spec fn Pool.has_only_drawn_places(self, before: Pool, number: Int) -> Bool {
+  @keeps_places_of(before)
+    and @raffles.size == before.raffles.size
+    and (every at, earlier in before.raffles { at == number - 1 or @raffles[at] == earlier })
+    and @reservoir.headroom == before.reservoir.headroom
+    and before.history.is_prefix_of(@history)
+    and (every entry in @history[before.history.size..] {
+      entry is :drew(draw) and draw.place is some(place) and place.raffle == number
+    })
+    and results_in(@history)
+      == results_in(before.history) + @winners_of(number)[before.winners_of(number).size..]
+}
+
+// Either the place was too large to attempt, and nothing changed, or it had one recorded draw.
+spec fn Pool.has_tried_next_place(self, before: Pool, number: Int) -> Bool {
+  earlier = before.raffles.get(number - 1) else return false
+  later = @raffles.get(number - 1) else return false
+  odds = earlier.next_odds() else return false
+  if before.reservoir.whole_size() < odds.tickets.value() { return identical(self, before) }
+
+  @history.last() is some(:drew(draw))
+    and @history[..@history.size - 1] == before.history
+    and draw.place is some(place)
+    and place.raffle == number
+    and place.rank == earlier.winners.size + 1
+    and place.tickets == odds.tickets
+    and later.is_after_drawing(earlier, draw.attempts, before.reservoir, @reservoir)
+}
+
+spec fn Pool.lacks_for_place(self, number: Int, need: NeedMore) -> Bool {
+  1 <= number <= @raffles.size
+    and @raffles[number - 1].next_odds() is some(odds)
+    and need.size.value() == @reservoir.whole_size()
+    and need.needed == odds.tickets
 }
