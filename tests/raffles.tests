@@ -271,3 +271,13 @@ test "nobody wins twice, and no place changes" (headroom: Headroom, steps: List<
 test "nor in a long session" {
   expect_places_stand(1, sessions.many_raffle_steps(), each(100, 1000))
 }
+
+test "the README's raffle has an alternate, and its shuffle has every number" {
+  var pool = Pool.new()
+  pool.feed(Digits.dice(6, [3, 1, 4, 6, 2, 5, 5, 1, 2, 6]))
+  prizes = pool.open_raffle(Request.choice([1, 4, 3, 0, 2]))
+  expect "{pool.draw_places(prizes, 2)}" == "[option 1, option 2]"
+  expect "{pool.draw_places(prizes, 3)[2]}" == "option 4"
+  order = pool.open_raffle(Request.range(1, 5))
+  expect "{pool.draw_places(order, 5)}" == "[5, 2, 4, 1, 3]"
+}
