@@ -78,8 +78,6 @@ pub spec fn divides(divisor: Int, number: Int) -> Bool {
 pub proof fn divisors_carry_over(a: Int, b: Int, c: Int) {
   require a >= 0, b >= 0, c >= 0, divides(a, b), divides(b, c)
   claim divides(a, c)
-
-  if a > 0 and b > 0 { prove c == a * (b / a * (c / b)) }
 }
 
 pub spec fn gcd_of(numbers: [Integer]) -> Int {

@@ -241,8 +241,8 @@ proof fn Odds.follows(self, lineup: Lineup, outcome: Int) {
   claim @first_ticket(outcome + 1) * factor == lineup.weight_before(outcome + 1)
   claim @tickets_of(outcome) * factor == lineup.weights()[outcome]
 
-  lineup.factor_divides_sums(outcome)
-  lineup.factor_divides_sums(outcome + 1)
+  lineup.factor_divides_sums(outcome)      // Its block starts at a whole ticket,
+  lineup.factor_divides_sums(outcome + 1)  // and ends at one.
 }
 
 // If each outcome got a whole part of `size`, the tickets would divide it, so it isn't smaller.

@@ -8,10 +8,13 @@ pub proof fn Lineup.factor_divides_weights(self) {
   if @parts is :halves(left, right) {
     left.factor_divides_weights()
     right.factor_divides_weights()
+
+    // The factor divides the left half's factor, which divides its weights.
     prove every weight in left.weights() { divides(@factor.value(), weight) } by {
       divisors_carry_over(@factor.value(), left.factor.value(), weight)
     }
 
+    // The same goes for the right half.
     prove every weight in right.weights() { divides(@factor.value(), weight) } by {
       divisors_carry_over(@factor.value(), right.factor.value(), weight)
     }

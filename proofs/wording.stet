@@ -108,9 +108,6 @@ proof fn adding_two_numbers(line: [u8], kind: [u8], first: Int, link: [u8], seco
     == line.word_list() + [kind, "{first}", link, "{second}"]
 
   adding_a_word(line, kind)
-  adding_a_word(line + " " + kind, "{first}")
-  adding_a_word(line + " " + kind + " {first}", link)
-  adding_a_word(line + " " + kind + " {first} " + link, "{second}")
 }
 
 proof fn adding_numbers(line: [u8], numbers: [Int]) {
