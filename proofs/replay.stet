@@ -43,6 +43,13 @@ proof fn Pool.next_lines_follow(self, original: Pool) {
     wording.entries_are_in_order(original.history, @reservoir.headroom, @history.size + 1)
     history.start_can_be_redone(original.history, @reservoir.headroom, @history.size + 1)
     wording.heading_splits(entry)
+
+    // The entry's lines come next, and its heading is the first of them.
+    spec so_far = wording.lines_so_far(@history, @reservoir.headroom)
+    spec next = wording.entry_lines(wording.state_after(@history), entry)
+    prove next.size > 0 and next[0] == wording.heading(entry)
+    prove (so_far + next).is_prefix_of(original.lines())
+    prove original.lines()[so_far.size] == wording.heading(entry)
   } else {
     wording.closing_splits(wording.state_after(@history), @reservoir)
   }
