@@ -18,6 +18,8 @@ None.
 9. Nobody wins twice in one raffle, and with fair digits each place has exactly its odds among those
    who are left.
 10. A place that has been drawn never changes, whatever I ask, feed or replay afterward.
+11. A note takes no digits, and never changes a result or a figure, whatever it says.
+12. A pool without notes has the same transcript as it had before there were notes.
 
 ## Other rules
 - The spec's "loses nothing" means that a request that can't be attempted changes nothing, and that
@@ -34,10 +36,10 @@ None.
 - Asking again for what was asked before costs no more lasting memory for a long list than for a
   short one, even if other requests came between. That goes for another raffle, and a replay, too.
 - A request or a place that was refused, or was too large to attempt, isn't in the transcript.
-- A replay ignores blank lines, and the kind and amount of Unicode white space within a line. Only
-  LF or CR LF ends a line, and a zero-width space doesn't part words.
-- A transcript is written with ordinary spaces. Every word has to match, so its wording is a format,
-  and changing it makes older transcripts fail.
+- A replay's verdict ignores blank lines, and the kind and amount of Unicode white space within a
+  line. Only LF or CR LF ends a line, and a zero-width space doesn't part words.
+- Outside a note's text, a transcript is written with ordinary spaces. Every word has to match, so
+  its wording is a format, and changing it makes older transcripts fail.
 - The commas in a transcript's last line, as in "1,000 results", are part of that format.
 - A replay has no limit on numbers unless the caller sets one, since every transcript has to replay.
 - That limit covers a raffle's range or weights, but not its number or a place's rank.
@@ -49,3 +51,9 @@ None.
 - A place is one of the pool's results when it's drawn, and not again when it's read or asked for.
 - A transcript gives a raffle's entrants, and how its tickets are dealt, where it was opened. A
   place's lines list neither the entrants nor the earlier winners.
+- A note may have several lines. Each after the first is written behind a mark, so that it can't
+  pass for working: `|` after an LF, `crlf|` after a CR LF, and `cr|` after a CR alone.
+- Only "" is an empty note. One that's all white space is kept like any other.
+- A replay takes a note's text as it stands, after "note" or the mark and one space of any kind. So
+  if a transcript's spaces were changed on the way, its notes have the changed ones. A CR within a
+  line is read as a space, and "note" with no text and no further line as a note of one space.
