@@ -41,7 +41,7 @@ pub spec fn choices_in(history: [Entry]) -> Choices? {
   last = history.last() else return Choices.new()
   earlier = try choices_in(history[..history.size - 1])
   match last {
-    :fed(_) => earlier
+    :fed(_) | :noted(_) => earlier
     :drew(draw) => if draw.place is none { earlier.after_sharing(draw.request) } else { earlier }
     :opened(_, entrants) => earlier.after_opening(entrants)
   }

@@ -13,8 +13,9 @@ import system
 import ./choices { Choices, choices_in }
 import ./digits
 import ./figures
-import ./history { Draw, Entry, results_in, standing_after }
+import ./history { Draw, Entry, notes_in, results_in, standing_after }
 import ./lines { plainly_spaced, with_plain_spaces, without_blanks, words_of, words_read_from }
+import ./note { Note }
 import ./odds { Odds }
 import ./page { Page }
 import ./raffle { Raffle }
@@ -30,6 +31,7 @@ pub type Question = request.Question
 pub type Request = request.Request
 pub type BadRequest = request.BadRequest
 pub type BadRaffle = raffle.BadRaffle
+pub type BadNote = note.BadNote
 pub type Outcome = request.Outcome
 pub type Headroom = reservoir.Headroom
 pub type Figures = figures.Figures
@@ -250,6 +252,30 @@ fn Pool.digits_wanted_at(self, odds: Odds, base: Base) -> Int {
   }
 
   count
+}
+
+// Puts a remark in the transcript, after all that has happened so far. It may have several lines.
+pub fn Pool.add_note(edit self, text: Str) fails BadNote {
+  claim fails == text.is_empty()
+  claim if fails { identical(self, old self) }
+  claim if succeeds {
+    @history.last() is some(:noted(_))
+      and @history[..@history.size - 1] == old @history
+      and notes_in(@history) == notes_in(old @history) + [text]
+  }
+
+  // It takes no digits, and changes no result, whether that's been drawn or is still to come.
+  claim @reservoir == old @reservoir and @raffles == old @raffles
+  claim results_in(@history) == results_in(old @history)
+
+  @history.push(:noted(Note.of(text)))
+}
+
+// Returns every note so far, in order, just as it was written.
+pub fn Pool.notes(self) -> List<Text> {
+  claim result == notes_in(@history)
+
+  @history.filter_map(entry => if entry is :noted(added) { added.text() } else { none })
 }
 
 // Returns every result so far, in order.

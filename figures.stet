@@ -47,7 +47,7 @@ pub fn tally(history: [Entry], reservoir: Reservoir) -> Figures {
         figures.bits_fed += F64(digits.values.size) * F64(digits.base).log2()
       }
       :drew(draw) => for attempt in draw.attempts { figures.add_cut(attempt.cut, draw.tickets()) }
-      :opened(_, _) => {}
+      :opened(_, _) | :noted(_) => {}
     }
   }
 

@@ -2,6 +2,7 @@
 
 import big { Integer }
 import ./digits { Digits }
+import ./note { Note, joined }
 import ./raffle { BadRaffle, Raffle, as_opened }
 import ./request { Outcome, Request }
 import ./reservoir { Attempt, Headroom, Reservoir }
@@ -10,6 +11,7 @@ pub type Entry =
   | fed(Digits)
   | drew(Draw)
   | opened(Size, Request)  // A raffle's number and its entrants.
+  | noted(Note)
 
 // Every attempt but the last was rejected. If the last was too, the user was asked for more.
 pub data Draw { request: Request, attempts: List<Attempt>, place: Frozen<Place>? = none }
@@ -68,6 +70,7 @@ pub fn redone(before: Standing, entry: Entry) -> Standing? {
       after.raffles.push(try as_opened(entrants))
       if number != after.raffles.size { return none }
     }
+    :noted(_) => {}
   }
 
   after
@@ -78,6 +81,10 @@ pub spec fn Draw.answers(self, request: Request) -> Bool { @request == request a
 
 pub spec fn results_in(history: [Entry]) -> [Outcome] {
   history.filter_map(entry => if entry is :drew(draw) { draw.outcome() } else { none })
+}
+
+pub spec fn notes_in(history: [Entry]) -> [List<u8>] {
+  history.filter_map(entry => if entry is :noted(note) { joined(note.lines) } else { none })
 }
 
 // If a history can be done again, so can its start.

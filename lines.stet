@@ -19,6 +19,17 @@ pub fn with_plain_spaces(line: Str) -> Text {
   plain
 }
 
+// Returns the rest of a line, after its first word and the one space that follows that. The other
+// spaces stay as they are, apart from any that could end a line.
+pub fn after_first_word(line: Str) -> Text {
+  symbols = line.char_list()
+  var at = 0
+  while at < symbols.size and symbols[at].is_space() { at += 1 }
+  while at < symbols.size and not symbols[at].is_space() { at += 1 }
+  if at == symbols.size { return "" }
+  Text.from_chars(symbols[at + 1..].map(symbol => if symbol is '\r' | '\n' { ' ' } else { symbol }))
+}
+
 pub spec fn plainly_spaced(line: [u8]) -> [u8] {
   opaque
   unicode.utf8_of_chars(utf8_chars(line).map(n => if is_white_space(n) { 0x20 } else { n }))

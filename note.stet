@@ -1,5 +1,7 @@
 // A user's remark, kept as the lines that a transcript shows it in.
 
+import ./lines { after_first_word, with_plain_spaces }
+
 // What comes before a line of a note, and the word that begins that line in a transcript. The mark
 // keeps the line from passing for working, and lets a replay restore the very same line break.
 pub table Lead | line_break: Str | mark: Str {
@@ -43,6 +45,26 @@ pub fn Note.of(text: Str) -> Note fails BadNote {
 
   lines.push(Line { lead, text: rest })
   Note { lines }
+}
+
+// Reads the note that begins on a transcript's line, and goes on in any marked lines that follow.
+pub fn Note.read(first: Str, following: [Str]) -> Note {
+  var lines: List<Line> = [Line { lead: :start, text: after_first_word(first) }]
+  for line in following {
+    if line.is_blank() { continue }
+    lead = continuing_lead(line) else break
+    lines.push(Line { lead, text: after_first_word(line) })
+  }
+
+  // A note of only white space may have lost it on the way, and that mustn't change the verdict.
+  if lines.size == 1 and lines[0].text.is_empty() { lines[0].text = " " }
+  Note { lines }
+}
+
+fn continuing_lead(line: Str) -> Lead? {
+  plain = with_plain_spaces(line)
+  word = try plain.words().first()
+  Lead.all.first_where(lead => lead is not :start and lead.mark == word)
 }
 
 pub fn Note.text(self) -> Text {

@@ -1,5 +1,5 @@
-// Reads a transcript back. Only its headroom, digits, requests and raffles are trusted. The rest is
-// worked out again, and has to match.
+// Reads a transcript back. Only its headroom, digits, requests, raffles and notes are trusted. The
+// rest is worked out again, and has to match.
 
 part of draws
 
@@ -7,7 +7,7 @@ part of draws
 pub data BadTranscript { line: Size, fault: Fault }
 
 pub type Fault =
-  | unreadable  // The line isn't a headroom, a feed, a raffle, a draw or an end, where one was due.
+  | unreadable  // The line isn't the headroom, feed, raffle, draw, note or end that was due.
   | bad_digits(BadDigits)
   | bad_request(BadRequest)
   | bad_raffle(BadRaffle)
@@ -36,8 +36,9 @@ BadTranscript is Shown {
 }
 
 // Makes a transcript's draws again, and checks each line of its working. It returns the pool as it
-// stood at the end, with its results, figures and raffles, and ready for more draws. Blank lines
-// and the kind and amount of white space within a line don't matter.
+// stood at the end, with its results, figures, raffles and notes, and ready for more draws. Blank
+// lines and the kind and amount of white space within a line don't matter, except that a note's
+// text keeps the spaces that it has here.
 //
 // Time and memory grow with the text's length times that of the longest number in its requests. So
 // for a stranger's text, pass the most characters that such a number may have.
@@ -91,7 +92,12 @@ pub fn replay(text: Str, max_number_length: Size = system.default_decode_limit) 
     line = reader.peek()
     words = line.words().list()
     if words.first() == "end" { break }
-    entry = pool.repeat(words, max_number_length) catch fault { fail reader.error(fault) }
+    entry = if words.first() == "note" {
+      pool.repeat_note(reader.peek_note())
+    } else {
+      pool.repeat(words, max_number_length) catch fault { fail reader.error(fault) }
+    }
+
     writer.entry(entry, edit reader)
   }
 
@@ -137,6 +143,11 @@ fn Pool.repeat(edit self, words: [Str], limit: Size) -> Entry fails Fault {
   }
 
   @history.get(entries_before) else fail :pool_too_small
+}
+
+fn Pool.repeat_note(edit self, take added: Note) -> Entry {
+  @history.push(:noted(added))
+  :noted(added)
 }
 
 fn read_headroom(words: [Str]) -> Headroom? {
@@ -227,13 +238,16 @@ fn Reader.peek(edit self) -> Text fails BadTranscript {
   with_plain_spaces(@lines[@at])
 }
 
+// Returns the note that begins on the line that `peek` gave.
+fn Reader.peek_note(self) -> Note { Note.read(@lines[@at], @lines[@at + 1..]) }
+
 Reader is Page {
   spec fn written(self) -> [List<u8>] { @matched }
   spec fn expected(self) -> [List<List<u8>>] { words_read_from(@lines) }
 
   fn put(edit self, line: Str) fails BadTranscript {
     next = @peek()
-    if next != line and next.words().list() != line.words().list() {
+    if next != line and next.words().list() != with_plain_spaces(line).words().list() {
       fail @error(:differs(line.trim()))
     }
 
@@ -252,7 +266,7 @@ spec fn Pool.fits(self, limit: Int) -> Bool {
 
 spec fn entry_fits(entry: Entry, limit: Int) -> Bool {
   match entry {
-    :fed(_) => true
+    :fed(_) | :noted(_) => true
     :drew(draw) => draw.place is not none or question_fits(draw.request.question, limit)
     :opened(_, entrants) => question_fits(entrants.question, limit)
   }

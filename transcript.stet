@@ -7,6 +7,7 @@ import big { Integer }
 import ./digits { Digit }
 import ./history { Draw, Entry }
 import ./leftover { Cut, Leftover, divide }
+import ./note { Note }
 import ./odds { Block }
 import ./page { Page, Sheet, has_put }
 import ./request { Question }
@@ -68,6 +69,16 @@ pub fn Writer.entry<P: Page>(edit self, entry: Entry, edit page: P) fails P.Fail
     :fed(digits) => page.put("feed base {digits.base} digits{listed_ints(digits.values)}")
     :drew(draw) => @draw(draw, edit page)
     :opened(number, entrants) => write_raffle(number, entrants.question, edit page)
+    :noted(note) => write_note(note, edit page)
+  }
+}
+
+fn write_note<P: Page>(note: Note, edit page: P) fails P.Failure {
+  claim has_put(page, old page, wording.note_lines(note.lines), succeeds)
+
+  for line in note.lines {
+    indent = if line.lead is :start { "" } else { "  " }
+    page.put("{indent}{line.lead.mark} {line.text}")
   }
 }
 

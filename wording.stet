@@ -7,6 +7,7 @@ import ./digits { Digit }
 import ./history { Draw, Entry }
 import ./leftover { Cut }
 import ./lines { adding_a_word, are_plain, is_plain, is_printable, is_word, one_word }
+import ./note { Line }
 import ./odds { Block, Odds }
 import ./request { Question }
 import ./reservoir { Attempt, Reservoir, winner_of }
@@ -84,6 +85,7 @@ pub spec fn counted(count: Int, noun: [u8]) -> [u8] {
 pub spec fn entry_lines(state: State, entry: Entry) -> [List<u8>] {
   claim are_plain(result)
 
+  if entry is :noted(note) { return note_lines(note.lines) }
   if entry is :opened(_, entrants) { return [heading(entry)] + rule_lines(entrants.question) }
   :drew(draw) = entry else return [heading(entry)]
   [heading(entry), tickets_line(draw)]
@@ -91,7 +93,7 @@ pub spec fn entry_lines(state: State, entry: Entry) -> [List<u8>] {
     + [result_line(state, draw)]
 }
 
-// An entry's first line is all that a replay goes by.
+// An entry's first line is all that a replay goes by, unless it's a note's.
 pub spec fn heading(entry: Entry) -> [u8] {
   claim is_plain(result)
 
@@ -103,6 +105,18 @@ pub spec fn heading(entry: Entry) -> [u8] {
       "draw " + question_words(draw.request.question)
     }
     :opened(number, entrants) => "open raffle {number} on " + question_words(entrants.question)
+    :noted(note) => note_line(note.lines[0])
+  }
+}
+
+pub spec fn note_lines(lines: [Line]) -> [List<u8>] { lines.map(line => note_line(line)) }
+
+pub spec fn note_line(line: Line) -> [u8] {
+  match line.lead {
+    :start => "note " + line.text
+    :lf => "  | " + line.text
+    :crlf => "  crlf| " + line.text
+    :cr => "  cr| " + line.text
   }
 }
 

@@ -42,6 +42,7 @@ pub spec fn heading_words(entry: Entry) -> [List<u8>] {
     }
     :opened(number, entrants) =>
       ["open", "raffle", "{number}", "on"] + question_word_list(entrants.question)
+    :noted(note) => ["note"] + note.lines[0].text.word_list()
   }
 }
 
@@ -85,6 +86,7 @@ pub proof fn heading_splits(entry: Entry) {
       adding_a_word("open raffle {number}", "on")
       adding_a_question("open raffle {number} on", entrants.question)
     }
+    :noted(_) => {}
   }
 }
 
