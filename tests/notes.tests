@@ -1,5 +1,8 @@
-import draws { BadNote, Digits, NeedMore, Outcome, Pool, Request }
+import draws { BadNote, Digits, Headroom, NeedMore, Outcome, Pool, Request }
+import unicode
+import ./pasted { spaces }
 import ./replay { refusal }
+import ./sessions { Step }
 
 fn shown(outcomes: [Outcome]) -> Text { outcomes.map(outcome => "{outcome}").join(", ") }
 
@@ -75,4 +78,114 @@ test "each further line of a note is written behind a mark" {
     .contains(
       "\n\nnote Prizes:\n  | \n  |  1.  Vélo\u{a0}! \n  crlf| 2. Hat\n  cr| end\n\nfeed base 6"
     )
+}
+
+// These have odd spaces or line breaks, or look like a transcript's own lines.
+const awkward: List<Text> = [
+  " ",
+  "\n",
+  "\r",
+  "\r\n",
+  "\u{a0}",
+  "\u{feff}\u{200b}",
+  "\u{0}\u{b}\u{c}\u{85}\u{2028}",
+  "  Prix\u{202f}:\t李\u{3000}明  🚲 ",
+  `C:\new\r`,
+  "note",
+  "| ",
+  "\n  crlf| ",
+  "\nnote another",
+  "\nfeed base 6 digits 5\n",
+  "\n\nend with 0 results, value 0, size 1 and 0 digits waiting",
+]
+
+test "an awkward note comes back exactly, and never passes for working" {
+  plain = example([], [])
+  start = each(awkward)
+  for text in [start] + awkward.map(end => start + end) {
+    pool = example([text], [text, text])
+    again = draws.replay(pool.transcript(), max_number_length: 2)
+    expect pool.notes() == [text, text, text] and again.notes() == pool.notes()
+    expect again.transcript() == pool.transcript() and again.figures() == plain.figures()
+  }
+}
+
+test "notes come back exactly if a transcript's line endings or blank lines change" {
+  (written, mailed) = each(("\n", "\r\n"), ("\n\n", "\n"), ("\n", "\n\u{a0}\n"))
+  text = example(awkward, []).transcript()
+  expect draws.replay(text.replace(written, mailed)).notes() == awkward
+}
+
+fn expect_same_verdicts(respace: fn(Str) -> Text) {
+  pool = example(awkward, awkward)
+  again = draws.replay(respace(pool.transcript()))
+  expect again.results() == pool.results() and again.figures() == pool.figures()
+  expect again.notes().map(text => unicode.words(text).join(" "))
+    == pool.notes().map(text => unicode.words(text).join(" "))
+  expect draws.replay(again.transcript()).notes() == again.notes()
+
+  forged = pool.transcript().replace("result 1: 8", "result 1: 9")
+  expect refusal(respace(forged)) == refusal(forged)
+}
+
+test "no kind of space in or around a note changes a verdict" {
+  space = each(spaces.char_list())
+  expect_same_verdicts(text => text.replace(" ", "{space}"))
+  expect_same_verdicts(text => text.replace("{space}", " "))
+  expect_same_verdicts(text => text.replace("\n", "{space}\n{space}"))
+}
+
+test "nor does losing every space that isn't needed" {
+  expect_same_verdicts(text => text.lines().map(line => unicode.words(line).join(" ")).join("\n"))
+}
+
+test "a replayed note has the spaces that it was given" {
+  pasted = example([" Spring fair\nto day"], []).transcript().replace(" ", "\u{a0}")
+  expect draws.replay(pasted).notes() == ["\u{a0}Spring\u{a0}fair\nto\u{a0}day"]
+}
+
+test "a note or a marked line is refused where a pool couldn't have written it" {
+  (line, added, reason) = each(
+    ("headroom 1", "note x", "line 1: this can't be read"),
+    ("feed base 2", "  | x", "line 11: this can't be read"),
+    ("feed base 6", "  |x", "line 9: this can't be read"),
+    ("feed base 6", "notes x", "line 9: this can't be read"),
+    ("  result 1", "note x", `line 27: this should say "result 1: 8"`),
+  )
+
+  text = spring_fair().transcript()
+  expect refusal(text.replace(line, "{added}\n{line}")) == reason
+  expect refusal("{text}note x").ends_with("the transcript has already ended")
+}
+
+type Piece = text(Text) | awkward(u8)
+
+test "notes change nothing in any session" (headroom: Headroom, stages: List<(List<Piece>, Step)>) {
+  var pool = Pool.new(headroom), plain = Pool.new(headroom), written = List<Text>()
+  for (pieces, step) in stages {
+    text = pieces
+      .map(piece => match piece {
+        :text(part) => part
+        :awkward(at) => awkward[at % awkward.size]
+      })
+      .join("")
+
+    if text.is_empty() {
+      expect pool.add_note(text) fails BadNote.empty
+    } else {
+      pool.add_note(text)
+      written.push(text)
+    }
+
+    sessions.carry_out(edit pool, [step])
+    sessions.carry_out(edit plain, [step])
+  }
+
+  expect pool.results() == plain.results() and pool.figures() == plain.figures()
+  text = pool.transcript()
+  expect text.split_text("\n\n").filter(entry => not entry.starts_with("note ")).join("\n\n")
+    == plain.transcript()
+
+  again = draws.replay(text)
+  expect pool.notes() == written and again.notes() == written and again.transcript() == text
 }

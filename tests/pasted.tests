@@ -33,8 +33,9 @@ test "a no-break space splits a number in two" {
 }
 
 // This is all of Unicode's white space but the line feed, which ends a line.
-const spaces: Text = "\t\u{b}\u{c}\r \u{85}\u{a0}\u{1680}\u{2028}\u{2029}\u{202f}\u{205f}\u{3000}"
-  + "\u{2000}\u{2001}\u{2002}\u{2003}\u{2004}\u{2005}\u{2006}\u{2007}\u{2008}\u{2009}\u{200a}"
+pub const spaces: Text =
+  "\t\u{b}\u{c}\r \u{85}\u{a0}\u{1680}\u{2028}\u{2029}\u{202f}\u{205f}\u{3000}"
+    + "\u{2000}\u{2001}\u{2002}\u{2003}\u{2004}\u{2005}\u{2006}\u{2007}\u{2008}\u{2009}\u{200a}"
 
 // Returns the replayed pool's transcript, or else where and why the text was refused.
 fn verdict(text: Str) -> Text {

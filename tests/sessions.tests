@@ -14,6 +14,11 @@ pub type Step =
 
 pub fn after(headroom: Headroom, steps: [Step]) -> Pool {
   var pool = Pool.new(headroom)
+  carry_out(edit pool, steps)
+  pool
+}
+
+pub fn carry_out(edit pool: Pool, steps: [Step]) {
   for step in steps {
     request = match step {
       :feed(extra, values) => {
@@ -40,8 +45,6 @@ pub fn after(headroom: Headroom, steps: [Step]) -> Pool {
 
     _ = pool.draw(request) catch _ { continue }  // A session goes on after it's asked for more.
   }
-
-  pool
 }
 
 // It stops early if the digits or the entrants run out.

@@ -64,6 +64,12 @@ test "whatever is asked, the cost of refusing grows no faster than the text" {
     < 5 * cost_of_refusing(costly(headroom, request, short, 1000))
 }
 
+test "the cost of refusing notes grows no faster than the text" {
+  piece = each("\n|", "\nnote", " x", "\u{a0}")
+  expect cost_of_refusing(forged(1, "note{piece.repeat(32_000)}\nwrong"))
+    < 5 * cost_of_refusing(forged(1, "note{piece.repeat(8000)}\nwrong"))
+}
+
 test "a request's number may be as long as the limit, and no longer" {
   request = each(
     Request.range(-999, 0),
