@@ -14,3 +14,9 @@ pub fn cpu_time() -> Duration {
   :ok(user, system, _) = Process.resource_usage() else panic("the host doesn't report its time")
   1us * (user + system)
 }
+
+// Panics unless the job took under 10 seconds.
+pub fn check_time(job: Str, start: Duration) {
+  Console.print("{job} took {cpu_time() - start}")
+  if cpu_time() - start >= 10s { panic("that took too long") }
+}
