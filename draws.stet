@@ -14,8 +14,10 @@ import ./choices { Choices, choices_in }
 import ./digits
 import ./figures
 import ./history { Draw, Entry, notes_in, results_in, standing_after }
-import ./lines { plainly_spaced, with_plain_spaces, without_blanks, words_of, words_read_from }
-import ./note { Note }
+import ./lines {
+  plainly_spaced, with_plain_spaces, without_blanks, words_in, words_of, words_read_from,
+}
+import ./note { Note, continues }
 import ./odds { Odds }
 import ./page { Page }
 import ./raffle { Raffle }

@@ -1,6 +1,8 @@
 // How a replay reads a line's spaces, and what the proofs need to know about splitting text into
 // lines and words.
 
+part proofs/lines
+
 import unicode
 
 // Returns the line with an ordinary space for each white space character.
@@ -22,17 +24,49 @@ pub fn with_plain_spaces(line: Str) -> Text {
 // Returns the rest of a line, after its first word and the one space that follows that. The other
 // spaces stay as they are, apart from any that could end a line.
 pub fn after_first_word(line: Str) -> Text {
+  claim has_no_break(result)
+  claim if not words_in(line).is_empty() { words_in(result) == words_in(line)[1..] }
+  claim every start: Int, end: Int {
+    if has_first_word(line, start, end) and has_no_break(line) { result == line.bytes[end + 1..] }
+  }
+
   symbols = line.char_list()
   var at = 0
-  while at < symbols.size and symbols[at].is_space() { at += 1 }
-  while at < symbols.size and not symbols[at].is_space() { at += 1 }
-  if at == symbols.size { return "" }
-  Text.from_chars(symbols[at + 1..].map(symbol => if symbol is '\r' | '\n' { ' ' } else { symbol }))
+  while at < symbols.size and symbols[at].is_space() {
+    invariant every i in 0..at { is_white_space(utf8_chars(line)[i]) }
+
+    at += 1
+  }
+
+  spec word_start = at
+  while at < symbols.size and not symbols[at].is_space() {
+    invariant word_start <= at <= symbols.size
+    invariant every i in word_start..at { not is_white_space(utf8_chars(line)[i]) }
+
+    at += 1
+  }
+
+  kept = symbols[min(at + 1, symbols.size)..]
+  rest = Text.from_chars(kept.map(symbol => if symbol is '\r' | '\n' { ' ' } else { symbol }))
+  prove is_first_word(utf8_chars(line), word_start, at)
+  prove utf8_chars(rest) == chars_after(utf8_chars(line), at)
+  proof rest_has_the_other_words(line, word_start, at, rest)
+  prove every start: Int, end: Int {
+    if has_first_word(line, start, end) and has_no_break(line) { rest == line.bytes[end + 1..] }
+  } by {
+    rest_is_exact(line, word_start, at, rest, start, end)
+  }
+
+  rest
 }
 
 pub spec fn plainly_spaced(line: [u8]) -> [u8] {
   opaque
-  unicode.utf8_of_chars(utf8_chars(line).map(n => if is_white_space(n) { 0x20 } else { n }))
+  plainly_encoded(utf8_chars(line))
+}
+
+spec fn plainly_encoded(chars: [Int]) -> [u8] {
+  unicode.utf8_of_chars(chars.map(n => if is_white_space(n) { 0x20 } else { n }))
 }
 
 // Unicode's White_Space property.
@@ -41,9 +75,12 @@ spec fn is_white_space(n: Int) -> Bool {
     or n is 0x2028 | 0x2029 | 0x202f | 0x205f | 0x3000
 }
 
-// The words of each line that isn't blank, whatever white space parts them.
+// A line's words, whatever white space parts them.
+pub spec fn words_in(line: [u8]) -> [List<u8>] { plainly_spaced(line).word_list() }
+
+// The words of each line that isn't blank.
 pub spec fn words_read_from(lines: [List<u8>]) -> [List<List<u8>>] {
-  without_blanks(lines).map(line => plainly_spaced(line).word_list())
+  words_of(without_blanks(lines))
 }
 
 pub spec fn is_blank(line: [u8]) -> Bool {
@@ -54,8 +91,7 @@ pub spec fn without_blanks(lines: [List<u8>]) -> [List<u8>] {
   lines.filter(line => not is_blank(line))
 }
 
-// The words of lines that were written with ordinary spaces.
-pub spec fn words_of(lines: [List<u8>]) -> [List<List<u8>>] { lines.map(line => line.word_list()) }
+pub spec fn words_of(lines: [List<u8>]) -> [List<List<u8>>] { lines.map(line => words_in(line)) }
 
 pub spec fn is_printable(text: [u8]) -> Bool {
   every byte in text { ' ' <= byte <= '~' }
@@ -63,6 +99,19 @@ pub spec fn is_printable(text: [u8]) -> Bool {
 
 // Such a line survives being joined to others and split again. No line is indented by more than two
 // spaces, so its third byte shows that it isn't blank.
+pub spec fn is_one_line(line: [u8]) -> Bool {
+  has_no_break(line) and line.size >= 3 and is_printable(line[..3]) and line[2] != ' '
+}
+
+pub spec fn are_single_lines(lines: [List<u8>]) -> Bool {
+  every line in lines { is_one_line(line) }
+}
+
+pub spec fn has_no_break(text: [u8]) -> Bool {
+  every byte in text { byte != '\r' and byte != '\n' }
+}
+
+// Every line but a note's is like this.
 pub spec fn is_plain(line: [u8]) -> Bool {
   is_printable(line) and line.size >= 3 and line[2] != ' '
 }
@@ -78,30 +127,21 @@ pub spec fn is_made_of(text: [u8], lines: [List<u8>]) -> Bool {
 }
 
 pub proof fn adding_a_line(text: [u8], lines: [List<u8>], line: [u8]) {
-  require is_made_of(text, lines), is_plain(line)
+  require is_made_of(text, lines), is_one_line(line)
   claim is_made_of(text + line + "\n", lines + [line])
 
   text_is_not_blank(line, 2)
 }
 
 proof fn text_is_not_blank(line: [u8], at: Int) {
-  require is_printable(line), 0 <= at < line.size, line[at] != ' '
+  require 0 <= at < line.size, is_printable(line[..at + 1]), line[at] != ' '
   decreases at
   claim not is_blank(line)
 
   if at > 0 { text_is_not_blank(line[1..], at - 1) }
 }
 
-pub proof fn plain_lines_read_back(lines: [List<u8>]) {
-  require are_plain(without_blanks(lines))
-  claim words_read_from(lines) == words_of(without_blanks(lines))
-
-  prove every line in without_blanks(lines) { plainly_spaced(line) == line } by {
-    printable_is_plainly_spaced(line)
-  }
-}
-
-proof fn printable_is_plainly_spaced(line: [u8]) {
+pub proof fn printable_is_plainly_spaced(line: [u8]) {
   require is_printable(line)
   claim plainly_spaced(line) == line
 
@@ -118,6 +158,14 @@ proof fn printable_decodes_to_printable(line: [u8]) {
 
 pub spec fn is_word(text: [u8]) -> Bool {
   not text.is_empty() and every byte in text { ' ' < byte <= '~' }
+}
+
+// Whether there's a word from `start` to `end`, with only ordinary spaces before it, and one after.
+pub spec fn has_first_word(line: [u8], start: Int, end: Int) -> Bool {
+  0 <= start < end < line.size
+    and (every at in 0..start { line[at] == ' ' })
+    and is_word(line[start..end])
+    and line[end] == ' '
 }
 
 pub proof fn adding_a_word(line: [u8], word: [u8]) {

@@ -1,6 +1,6 @@
 // Where a transcript's lines go, one at a time: into a text, or to a replay that compares them.
 
-import ./lines { adding_a_line, are_plain, is_made_of, words_of }
+import ./lines { adding_a_line, are_single_lines, is_made_of, words_of }
 
 pub trait Page {
   type Failure
@@ -30,7 +30,7 @@ pub spec fn has_put<P: Page>(page: P, before: P, added: [List<u8>], succeeded: B
 
 // A page that accepts every line, and makes a text of them.
 pub type Sheet { pub readonly text: Text, put_lines: ProofOnly<List<List<u8>>> }
-  claim if are_plain(@put_lines) { is_made_of(@text, @put_lines) }
+  claim if are_single_lines(@put_lines) { is_made_of(@text, @put_lines) }
 
 pub fn Sheet.new() -> Sheet { Sheet { text: "", put_lines: proof_only([]) } }
 
@@ -43,7 +43,7 @@ pub Sheet is Page {
   spec fn expected(self) -> [List<List<u8>>] { [] }
 
   fn put(edit self, line: Str) {
-    proof if are_plain(@put_lines + [line]) { adding_a_line(@text, @put_lines, line) }
+    proof if are_single_lines(@put_lines + [line]) { adding_a_line(@text, @put_lines, line) }
     @text.add("{line}\n")
     @put_lines = proof_only(@put_lines + [line])
   }

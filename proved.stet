@@ -5,7 +5,7 @@
 import ./digits { Digit }
 import ./draws { Pool }
 import ./leftover { Cut, Leftover, is_cut }
-import ./lines { plain_lines_read_back, words_read_from }
+import ./lines { words_read_from }
 import ./odds { Odds }
 import ./reservoir {
   Attempt, Reservoir, is_draw, number, shares_of, span, stops_of, takes_just_enough, winner_of,
@@ -17,19 +17,22 @@ pub fn replaying_gives_the_same_pool(pool: Pool) -> ProofOnly<Bool> fails draws.
   claim succeeds and result
 
   text = pool.transcript()
-  proof plain_lines_read_back(text.lines())
   again = draws.replay(text)
   (results, results_again) = (pool.results(), again.results())
   proof_only(results_again == results and identical(again, pool))
 }
 
 // Two texts with the same words are both refused, or both give the same pool, whatever white space
-// is between those words.
+// is between those words. Only the white space in its notes can differ.
 pub fn spacing_never_matters(text: Str, respaced: Str) -> ProofOnly<Bool> {
   claim if words_read_from(text.lines()) == words_read_from(respaced.lines()) { result }
 
   pool: Pool? = draws.replay(text) catch _ { none }
   again: Pool? = draws.replay(respaced) catch _ { none }
+  if pool is some(first) and again is some(second) and not first.notes().is_empty() {
+    return proof_only(second.is_like(first))
+  }
+
   proof_only(identical(again, pool))
 }
 

@@ -44,13 +44,18 @@ BadTranscript is Shown {
 // for a stranger's text, pass the most characters that such a number may have.
 pub fn replay(text: Str, max_number_length: Size = system.default_decode_limit) -> Pool
     fails BadTranscript {
+  spec given = without_blanks(text.lines())
   spec read = words_read_from(text.lines())
 
   // A text with the words of any pool's transcript is accepted, if it's within the limit, and gives
-  // back that very pool.
+  // back that very pool. Only its notes' spaces can differ, and only if the text's do.
   claim every original: Pool {
     if read == original.words() and original.fits(max_number_length) {
-      succeeds and identical(result, original)
+      succeeds
+        and result.is_like(original)
+        and if given == original.lines() or notes_in(original.history).is_empty() {
+          identical(result, original)
+        }
     }
   }
 
@@ -70,7 +75,7 @@ pub fn replay(text: Str, max_number_length: Size = system.default_decode_limit) 
 
   var pool = Pool.new(headroom)
   loop {
-    invariant reader.expected() == read
+    invariant without_blanks(reader.lines) == given
     invariant reader.written() == wording.lines_so_far(pool.history, headroom)
     invariant writer.state() == wording.state_after(pool.history)
 
@@ -78,6 +83,7 @@ pub fn replay(text: Str, max_number_length: Size = system.default_decode_limit) 
     invariant every original: Pool {
       if read == original.words() and original.fits(max_number_length) {
         pool.is_on_the_way_to(original)
+          and if given == original.lines() { pool.history.is_prefix_of(original.history) }
       }
     }
 
@@ -92,10 +98,26 @@ pub fn replay(text: Str, max_number_length: Size = system.default_decode_limit) 
     line = reader.peek()
     words = line.words().list()
     if words.first() == "end" { break }
+    spec before = pool
     entry = if words.first() == "note" {
-      pool.repeat_note(reader.peek_note())
+      added = reader.peek_note()
+      prove every original: Pool {
+        if read == original.words() and original.fits(max_number_length) {
+          pool.is_next_of(:noted(added), original, given)
+        }
+      } by {
+        pool.note_is_next(added, original, given)
+      }
+
+      pool.repeat_note(added)
     } else {
       pool.repeat(words, max_number_length) catch fault { fail reader.error(fault) }
+    }
+
+    prove every original: Pool {
+      if read == original.words() and original.fits(max_number_length) {
+        before.is_next_of(entry, original, given)
+      }
     }
 
     writer.entry(entry, edit reader)
@@ -109,12 +131,14 @@ pub fn replay(text: Str, max_number_length: Size = system.default_decode_limit) 
   pool
 }
 
-// Does what a line that begins an entry says, and returns the entry that this made.
+// Does what a line that begins an entry says, and returns the entry that this made. It isn't for a
+// note, whose words don't tell its spaces or its further lines.
 fn Pool.repeat(edit self, words: [Str], limit: Size) -> Entry fails Fault {
   claim if succeeds { @history == old @history + [result] }
   claim @reservoir.headroom == old @reservoir.headroom
   claim every entry: Entry {
     if words == wording.heading_words(entry)
+        and entry is not :noted(_)
         and (old self).could_make(entry)
         and entry_fits(entry, limit) {
       succeeds and result == entry
@@ -146,6 +170,9 @@ fn Pool.repeat(edit self, words: [Str], limit: Size) -> Entry fails Fault {
 }
 
 fn Pool.repeat_note(edit self, take added: Note) -> Entry {
+  claim result == :noted(old added) and @history == old @history + [result]
+  claim @reservoir == old @reservoir
+
   @history.push(:noted(added))
   :noted(added)
 }
@@ -239,7 +266,16 @@ fn Reader.peek(edit self) -> Text fails BadTranscript {
 }
 
 // Returns the note that begins on the line that `peek` gave.
-fn Reader.peek_note(self) -> Note { Note.read(@lines[@at], @lines[@at + 1..]) }
+fn Reader.peek_note(self) -> Note {
+  proved require @at < @lines.size and not lines.is_blank(@lines[@at])
+  proved require words_in(@lines[@at]).first() is some(word) and word == "note"
+  claim @matched.size <= without_blanks(@lines).size
+    and result.is_read_from(without_blanks(@lines)[@matched.size..])
+
+  proof filter_join(@lines[..@at], @lines[@at..], line => not lines.is_blank(line))
+  prove without_blanks(@lines)[@matched.size..] == [@lines[@at]] + without_blanks(@lines[@at + 1..])
+  Note.read(@lines[@at], @lines[@at + 1..])
+}
 
 Reader is Page {
   spec fn written(self) -> [List<u8>] { @matched }
@@ -247,7 +283,7 @@ Reader is Page {
 
   fn put(edit self, line: Str) fails BadTranscript {
     next = @peek()
-    if next != line and next.words().list() != with_plain_spaces(line).words().list() {
+    if @lines[@at] != line and next.words().list() != with_plain_spaces(line).words().list() {
       fail @error(:differs(line.trim()))
     }
 
@@ -259,6 +295,27 @@ Reader is Page {
 fn Reader.error(self, take fault: Fault) -> BadTranscript { BadTranscript { line: @at + 1, fault } }
 
 // The claims are written in terms of these definitions.
+
+// The pools are the same, apart from the white space within their notes' lines.
+internal spec fn Pool.is_like(self, other: Pool) -> Bool {
+  are_alike(@history, other.history)
+    and @reservoir == other.reservoir
+    and @raffles == other.raffles
+    and identical(@choices, other.choices)
+    and results_in(@history) == results_in(other.history)
+}
+
+spec fn are_alike(entries: [Entry], others: [Entry]) -> Bool {
+  entries.size == others.size and every at, entry in entries { is_alike(entry, others[at]) }
+}
+
+spec fn is_alike(entry: Entry, other: Entry) -> Bool {
+  if entry is :noted(a) and other is :noted(b) {
+    words_of(wording.note_lines(a.lines)) == words_of(wording.note_lines(b.lines))
+  } else {
+    entry == other
+  }
+}
 
 spec fn Pool.fits(self, limit: Int) -> Bool {
   every entry in @history { entry_fits(entry, limit) }

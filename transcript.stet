@@ -76,7 +76,9 @@ pub fn Writer.entry<P: Page>(edit self, entry: Entry, edit page: P) fails P.Fail
 fn write_note<P: Page>(note: Note, edit page: P) fails P.Failure {
   claim has_put(page, old page, wording.note_lines(note.lines), succeeds)
 
-  for line in note.lines {
+  for at, line in note.lines {
+    invariant has_put(page, old page, wording.note_lines(note.lines[..at]), true)
+
     indent = if line.lead is :start { "" } else { "  " }
     page.put("{indent}{line.lead.mark} {line.text}")
   }

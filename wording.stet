@@ -6,7 +6,10 @@ part proofs/wording
 import ./digits { Digit }
 import ./history { Draw, Entry }
 import ./leftover { Cut }
-import ./lines { adding_a_word, are_plain, is_plain, is_printable, is_word, one_word }
+import ./lines {
+  adding_a_word, adding_any_text, are_plain, are_single_lines, is_plain, is_printable, is_word,
+  one_word, printable_is_plainly_spaced, words_in,
+}
 import ./note { Line }
 import ./odds { Block, Odds }
 import ./request { Question }
@@ -17,13 +20,13 @@ pub spec data State { value: Int, size: Int, results: Int }
 
 // Every line but the blank ones.
 pub spec fn lines_of(history: [Entry], reservoir: Reservoir) -> [List<u8>] {
-  claim are_plain(result)
+  claim are_single_lines(result)
 
   lines_so_far(history, reservoir.headroom) + [closing_line(state_after(history), reservoir)]
 }
 
 pub spec fn lines_so_far(history: [Entry], headroom: Int) -> [List<u8>] {
-  claim are_plain(result)
+  claim are_single_lines(result)
 
   last = history.last() else return opening_lines(headroom)
   earlier = history[..history.size - 1]
@@ -83,7 +86,7 @@ pub spec fn counted(count: Int, noun: [u8]) -> [u8] {
 }
 
 pub spec fn entry_lines(state: State, entry: Entry) -> [List<u8>] {
-  claim are_plain(result)
+  claim are_single_lines(result)
 
   if entry is :noted(note) { return note_lines(note.lines) }
   if entry is :opened(_, entrants) { return [heading(entry)] + rule_lines(entrants.question) }
@@ -95,7 +98,7 @@ pub spec fn entry_lines(state: State, entry: Entry) -> [List<u8>] {
 
 // An entry's first line is all that a replay goes by, unless it's a note's.
 pub spec fn heading(entry: Entry) -> [u8] {
-  claim is_plain(result)
+  claim entry is :noted(_) or is_plain(result)
 
   match entry {
     :fed(digits) => "feed base {digits.base} digits" + spaced(digits.values)

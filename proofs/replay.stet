@@ -2,9 +2,11 @@
 
 part of draws
 
-// Whether a replay has so far done just what the original pool did.
+// Whether a replay has so far done just what the original pool did, apart from its notes' spaces.
 spec fn Pool.is_on_the_way_to(self, original: Pool) -> Bool {
-  @reservoir.headroom == original.reservoir.headroom and @history.is_prefix_of(original.history)
+  @reservoir.headroom == original.reservoir.headroom
+    and @history.size <= original.history.size
+    and are_alike(@history, original.history[..@history.size])
 }
 
 spec fn Pool.has_opening(self) -> Bool {
@@ -20,38 +22,145 @@ proof fn Pool.opening_comes_first(self) {
 }
 
 // Whether the original's transcript goes on with an entry that this pool can make, or else ends
-// because the two pools are the same.
+// because the two pools are alike.
 spec fn Pool.has_next_lines_of(self, original: Pool) -> Bool {
   so_far = wording.lines_so_far(@history, @reservoir.headroom)
   words = original.words().get(so_far.size) else return false
   entry = original.history.get(@history.size)
-    else return identical(self, original) and words.size > 0 and words[0] == "end"
+    else return @is_like(original)
+      and (if notes_in(original.history).is_empty() { identical(self, original) })
+      and words.size > 0
+      and words[0] == "end"
+      and @words() == original.words()
 
   words == wording.heading_words(entry)
     and words[0] != "end"
+    and (words[0] == "note") == (entry is :noted(_))
     and @could_make(entry)
-    and words_of(so_far + wording.entry_lines(wording.state_after(@history), entry))
-      .is_prefix_of(original.words())
+    and @could_write(entry, original)
+}
+
+spec fn Pool.could_write(self, entry: Entry, original: Pool) -> Bool {
+  so_far = wording.lines_so_far(@history, @reservoir.headroom)
+  words_of(so_far + wording.entry_lines(wording.state_after(@history), entry))
+    .is_prefix_of(original.words())
 }
 
 proof fn Pool.next_lines_follow(self, original: Pool) {
   require @is_on_the_way_to(original)
   claim @has_next_lines_of(original)
 
+  alike_histories_agree(@history, original.history[..@history.size], @reservoir.headroom)
   if original.history.get(@history.size) is some(entry) {
-    prove original.history[..@history.size + 1] == @history + [entry]
-    wording.entries_are_in_order(original.history, @reservoir.headroom, @history.size + 1)
+    prove original.history[..@history.size + 1] == original.history[..@history.size] + [entry]
     history.start_can_be_redone(original.history, @reservoir.headroom, @history.size + 1)
-    wording.heading_splits(entry)
-
-    // The entry's lines come next, and its heading is the first of them.
-    spec so_far = wording.lines_so_far(@history, @reservoir.headroom)
-    spec next = wording.entry_lines(wording.state_after(@history), entry)
-    prove next.size > 0 and next[0] == wording.heading(entry)
-    prove (so_far + next).is_prefix_of(original.lines())
-    prove original.lines()[so_far.size] == wording.heading(entry)
+    original.entry_is_written(@history.size)
+    prove @could_make(entry)
+    prove @could_write(entry, original)
   } else {
+    prove original.history[..@history.size] == original.history
     wording.closing_splits(wording.state_after(@history), @reservoir)
+  }
+}
+
+// The lines of the opening and of the first `count` entries.
+spec fn Pool.lines_before(self, count: Int) -> [List<u8>] {
+  require 0 <= count <= @history.size
+
+  wording.lines_so_far(@history[..count], @reservoir.headroom)
+}
+
+proof fn Pool.entry_is_written(self, at: Int) {
+  require 0 <= at < @history.size
+
+  spec next = wording.entry_lines(wording.state_after(@history[..at]), @history[at])
+
+  claim @lines_before(at + 1) == @lines_before(at) + next
+  claim @lines_before(at + 1).is_prefix_of(@lines())
+  claim @words().get(@lines_before(at).size) == some(wording.heading_words(@history[at]))
+
+  prove @history[..at + 1] == @history[..at] + [@history[at]]
+  wording.entries_are_in_order(@history, @reservoir.headroom, at + 1)
+  wording.heading_splits(@history[at])
+
+  // The entry's lines come next, and its heading is the first of them.
+  prove next.size > 0 and next[0] == wording.heading(@history[at])
+  prove (@lines_before(at) + next).is_prefix_of(@lines())
+  prove @lines()[@lines_before(at).size] == wording.heading(@history[at])
+}
+
+// Whether a replay that reads these lines, and makes this entry, keeps in step with the original.
+spec fn Pool.is_next_of(self, entry: Entry, original: Pool, given: [List<u8>]) -> Bool {
+  next = original.history.get(@history.size) else return false
+  is_alike(entry, next)
+    and @could_write(entry, original)
+    and if given == original.lines() { entry == next }
+}
+
+proof fn Pool.note_is_next(self, added: Note, original: Pool, given: [List<u8>]) {
+  spec start = wording.lines_so_far(@history, @reservoir.headroom).size
+
+  require @is_on_the_way_to(original), words_of(given) == original.words()
+  require original.history.get(@history.size) is some(:noted(_))
+  require start <= given.size, added.is_read_from(given[start..])
+
+  claim @is_next_of(:noted(added), original, given)
+
+  :noted(next) = original.history[@history.size] else return
+  alike_histories_agree(@history, original.history[..@history.size], @reservoir.headroom)
+  prove start == original.lines_before(@history.size).size
+  original.entry_is_written(@history.size)
+  original.no_entry_continues(@history.size + 1)
+  note_is_read_whole(added, next, given[start..], original.lines()[start..])
+  prove @could_write(:noted(next), original) by { @next_lines_follow(original) }
+}
+
+// Neither an entry's first line nor the last line can be taken for part of a note before it.
+proof fn Pool.no_entry_continues(self, at: Int) {
+  require 0 <= at <= @history.size
+  claim @words().get(@lines_before(at).size) is some(words) and not continues(words)
+
+  if at < @history.size {
+    @entry_is_written(at)
+  } else {
+    prove @history[..at] == @history
+    wording.closing_splits(wording.state_after(@history), @reservoir)
+  }
+}
+
+proof fn note_is_read_whole(added: Note, original: Note, given: [List<u8>], written: [List<u8>]) {
+  spec count = original.lines.size
+
+  require added.is_read_from(given), words_of(given) == words_of(written)
+  require wording.note_lines(original.lines).is_prefix_of(written)
+  require count < written.size, not continues(words_in(written[count]))
+
+  claim is_alike(:noted(added), :noted(original))
+  claim if given == written { added == original }
+
+  prove given.size == written.size
+  prove every at in 0..given.size { words_in(given[at]) == words_in(written[at]) } by {
+    prove words_of(given)[at] == words_of(written)[at]
+  }
+
+  if added.lines.size < count { wording.note_line_splits(original.lines[added.lines.size]) }
+  if count < added.lines.size { wording.note_line_splits(added.lines[count]) }
+  prove added.lines.size == count
+}
+
+proof fn alike_histories_agree(a: [Entry], b: [Entry], headroom: Headroom) {
+  require are_alike(a, b)
+  claim standing_after(a, headroom) == standing_after(b, headroom)
+  claim identical(choices_in(a), choices_in(b)) and results_in(a) == results_in(b)
+  claim wording.state_after(a) == wording.state_after(b)
+  claim words_of(wording.lines_so_far(a, headroom)) == words_of(wording.lines_so_far(b, headroom))
+  claim if notes_in(b).is_empty() { a == b }
+
+  if not a.is_empty() {
+    last = a.size - 1
+    prove is_alike(a[last], b[last])
+    alike_histories_agree(a[..last], b[..last], headroom)
+    prove a == a[..last] + [a[last]] and b == b[..last] + [b[last]]
   }
 }
 

@@ -42,7 +42,7 @@ pub spec fn heading_words(entry: Entry) -> [List<u8>] {
     }
     :opened(number, entrants) =>
       ["open", "raffle", "{number}", "on"] + question_word_list(entrants.question)
-    :noted(note) => ["note"] + note.lines[0].text.word_list()
+    :noted(note) => ["note"] + words_in(note.lines[0].text)
   }
 }
 
@@ -57,6 +57,33 @@ pub spec fn question_word_list(question: Question) -> [List<u8>] {
 pub spec fn decimals(numbers: [Int]) -> [List<u8>] { numbers.map(number => signed_decimal(number)) }
 
 pub proof fn heading_splits(entry: Entry) {
+  claim words_in(heading(entry)) == heading_words(entry)
+
+  if entry is :noted(note) {
+    note_line_splits(note.lines[0])
+  } else {
+    printable_is_plainly_spaced(heading(entry))
+    plain_heading_splits(entry)
+  }
+}
+
+pub proof fn note_line_splits(line: Line) {
+  claim words_in(note_line(line)) == [line.lead.mark] + words_in(line.text)
+
+  match line.lead {
+    :start => {
+      one_word("note")
+      adding_any_text("note", line.text)
+    }
+    else => {
+      adding_a_word(" ", line.lead.mark)
+      adding_any_text("  " + line.lead.mark, line.text)
+    }
+  }
+}
+
+proof fn plain_heading_splits(entry: Entry) {
+  require entry is not :noted(_)
   claim heading(entry).word_list() == heading_words(entry)
 
   match entry {
@@ -123,14 +150,16 @@ proof fn adding_numbers(line: [u8], numbers: [Int]) {
 }
 
 pub proof fn opening_splits(headroom: Int) {
-  claim opening_lines(headroom)[0].word_list() == ["headroom", "{headroom}"]
+  claim words_in(opening_lines(headroom)[0]) == ["headroom", "{headroom}"]
 
+  printable_is_plainly_spaced(opening_lines(headroom)[0])
   adding_a_word("headroom", "{headroom}")
 }
 
 pub proof fn closing_splits(state: State, reservoir: Reservoir) {
-  claim closing_line(state, reservoir).word_list().first() is some(word) and word == "end"
+  claim words_in(closing_line(state, reservoir)).first() is some(word) and word == "end"
 
   line = closing_line(state, reservoir)
+  printable_is_plainly_spaced(line)
   prove line.word_start(0) == 0 and line.word_end(1) == 3
 }
