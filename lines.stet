@@ -39,17 +39,10 @@ pub fn after_first_word(line: Str) -> Text {
   }
 
   spec word_start = at
-  while at < symbols.size and not symbols[at].is_space() {
-    invariant word_start <= at <= symbols.size
-    invariant every i in word_start..at { not is_white_space(utf8_chars(line)[i]) }
-
-    at += 1
-  }
+  while at < symbols.size and not symbols[at].is_space() { at += 1 }
 
   kept = symbols[min(at + 1, symbols.size)..]
   rest = Text.from_chars(kept.map(symbol => if symbol is '\r' | '\n' { ' ' } else { symbol }))
-  prove is_first_word(utf8_chars(line), word_start, at)
-  prove utf8_chars(rest) == chars_after(utf8_chars(line), at)
   proof rest_has_the_other_words(line, word_start, at, rest)
   prove every start: Int, end: Int {
     if has_first_word(line, start, end) and has_no_break(line) { rest == line.bytes[end + 1..] }

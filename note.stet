@@ -96,7 +96,6 @@ fn Line.read(lead: Lead, written: Str) -> Line {
   claim result.lead == lead and has_no_break(result.text) and result.is_read_from(written)
 
   line = Line { lead, text: after_first_word(written) }
-  proof note_line_splits(line)
   prove every original: Line {
     if written == note_line(original) and has_no_break(original.text) { line == original }
   } by {

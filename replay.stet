@@ -75,7 +75,6 @@ pub fn replay(text: Str, max_number_length: Size = system.default_decode_limit) 
 
   var pool = Pool.new(headroom)
   loop {
-    invariant without_blanks(reader.lines) == given
     invariant reader.written() == wording.lines_so_far(pool.history, headroom)
     invariant writer.state() == wording.state_after(pool.history)
 
@@ -98,7 +97,6 @@ pub fn replay(text: Str, max_number_length: Size = system.default_decode_limit) 
     line = reader.peek()
     words = line.words().list()
     if words.first() == "end" { break }
-    spec before = pool
     entry = if words.first() == "note" {
       added = reader.peek_note()
       prove every original: Pool {
@@ -112,12 +110,6 @@ pub fn replay(text: Str, max_number_length: Size = system.default_decode_limit) 
       pool.repeat_note(added)
     } else {
       pool.repeat(words, max_number_length) catch fault { fail reader.error(fault) }
-    }
-
-    prove every original: Pool {
-      if read == original.words() and original.fits(max_number_length) {
-        before.is_next_of(entry, original, given)
-      }
     }
 
     writer.entry(entry, edit reader)
@@ -248,6 +240,10 @@ fn Reader.skip_blank_lines(edit self) -> Bool {
 
   while @at < @lines.size and @lines[@at].is_blank() { @at += 1 }
   proof filter_join(@lines[..@at], @lines[@at..], line => not lines.is_blank(line))
+
+  // Each line before this one is either blank or matched, so this one is the next that isn't blank.
+  prove without_blanks(@lines[..@at]).size == @matched.size
+  prove if @at < @lines.size { without_blanks(@lines)[@matched.size] == @lines[@at] }
   @at < @lines.size
 }
 
@@ -272,8 +268,6 @@ fn Reader.peek_note(self) -> Note {
   claim @matched.size <= without_blanks(@lines).size
     and result.is_read_from(without_blanks(@lines)[@matched.size..])
 
-  proof filter_join(@lines[..@at], @lines[@at..], line => not lines.is_blank(line))
-  prove without_blanks(@lines)[@matched.size..] == [@lines[@at]] + without_blanks(@lines[@at + 1..])
   Note.read(@lines[@at], @lines[@at + 1..])
 }
 

@@ -49,16 +49,17 @@ proof fn rest_is_exact(
   claim rest == line[byte_end + 1..]
 
   (head, tail) = (line[..byte_end + 1], line[byte_end + 1..])
-  prove is_printable(head)
   utf8_chars_cut(line, byte_end + 1)
   printable_decodes_to_itself(head)
+
+  // The head has one byte for each character, so its word lies at the same positions in both.
   prove every at in 0..=byte_end { utf8_chars(line)[at] == line[at] }
   prove not is_white_space(utf8_chars(line)[byte_start])
   prove is_white_space(utf8_chars(line)[byte_end])
   prove start == byte_start
   prove end == byte_end
+
   decoding_adds_no_break(tail)
-  prove utf8_chars(rest) == utf8_chars(tail)
   unicode.utf8_round_trips_text(rest)
   unicode.utf8_round_trips_text(tail)
 }
@@ -67,15 +68,10 @@ pub proof fn adding_any_text(head: [u8], text: [u8]) {
   require is_printable(head)
   claim words_in(head + " " + text) == head.word_list() + words_in(text)
 
-  utf8_ascii(head + " ")
-  utf8_chars_join(head + " ", text)
-  utf8_chars_join(head, " ")
   printable_is_plainly_spaced(head)
   chars = utf8_chars(head + " " + text)
   prove chars == utf8_chars(head) + [0x20] + utf8_chars(text)
   words_part_at_a_space(chars, utf8_chars(head).size)
-  prove chars[..utf8_chars(head).size] == utf8_chars(head)
-  prove chars[utf8_chars(head).size + 1..] == utf8_chars(text)
 }
 
 proof fn first_word_is_alone(chars: [Int], start: Int) {
@@ -90,7 +86,6 @@ proof fn first_word_is_alone(chars: [Int], start: Int) {
     word = plainly_encoded(chars)
     prove word == unicode.utf8_of_chars(chars)
     encoding_adds_no_ascii(chars)
-    prove word.word_start(0) == 0 and word.word_end(1) == word.size
   }
 }
 
@@ -102,31 +97,6 @@ proof fn words_part_at_a_space(chars: [Int], at: Int) {
   encodings_join(chars[..at + 1], chars[at + 1..])
   encodings_join(chars[..at], [chars[at]])
   prove plainly_encoded([chars[at]]) == " "
-  prove plainly_encoded(chars)
-    == plainly_encoded(chars[..at]) + " " + plainly_encoded(chars[at + 1..])
-  words_join(plainly_encoded(chars[..at]), plainly_encoded(chars[at + 1..]))
-}
-
-proof fn words_join(left: [u8], right: [u8]) {
-  decreases left.size
-  claim (left + " " + right).word_list() == left.word_list() + right.word_list()
-
-  whole = left + " " + right
-  start = left.word_start(0)
-  if start == left.size {
-    first = right.word_start(0)
-    prove whole.word_start(0) == left.size + 1 + first
-    if first < right.size {
-      prove whole.word_end(left.size + first + 2) == left.size + 1 + right.word_end(first + 1)
-    }
-
-    return
-  }
-
-  end = left.word_end(start + 1)
-  prove whole.word_start(0) == start and whole.word_end(start + 1) == end
-  prove whole[end..] == left[end..] + " " + right
-  words_join(left[end..], right)
 }
 
 proof fn encodings_join(left: [Int], right: [Int]) {

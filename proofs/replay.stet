@@ -52,7 +52,6 @@ proof fn Pool.next_lines_follow(self, original: Pool) {
 
   alike_histories_agree(@history, original.history[..@history.size], @reservoir.headroom)
   if original.history.get(@history.size) is some(entry) {
-    prove original.history[..@history.size + 1] == original.history[..@history.size] + [entry]
     history.start_can_be_redone(original.history, @reservoir.headroom, @history.size + 1)
     original.entry_is_written(@history.size)
     prove @could_make(entry)
@@ -79,14 +78,11 @@ proof fn Pool.entry_is_written(self, at: Int) {
   claim @lines_before(at + 1).is_prefix_of(@lines())
   claim @words().get(@lines_before(at).size) == some(wording.heading_words(@history[at]))
 
-  prove @history[..at + 1] == @history[..at] + [@history[at]]
   wording.entries_are_in_order(@history, @reservoir.headroom, at + 1)
   wording.heading_splits(@history[at])
 
   // The entry's lines come next, and its heading is the first of them.
   prove next.size > 0 and next[0] == wording.heading(@history[at])
-  prove (@lines_before(at) + next).is_prefix_of(@lines())
-  prove @lines()[@lines_before(at).size] == wording.heading(@history[at])
 }
 
 // Whether a replay that reads these lines, and makes this entry, keeps in step with the original.
@@ -123,7 +119,6 @@ proof fn Pool.no_entry_continues(self, at: Int) {
   if at < @history.size {
     @entry_is_written(at)
   } else {
-    prove @history[..at] == @history
     wording.closing_splits(wording.state_after(@history), @reservoir)
   }
 }
@@ -138,11 +133,9 @@ proof fn note_is_read_whole(added: Note, original: Note, given: [List<u8>], writ
   claim is_alike(:noted(added), :noted(original))
   claim if given == written { added == original }
 
-  prove given.size == written.size
-  prove every at in 0..given.size { words_in(given[at]) == words_in(written[at]) } by {
-    prove words_of(given)[at] == words_of(written)[at]
-  }
+  prove every at in 0..given.size { words_in(given[at]) == words_in(written[at]) }
 
+  // If either were longer, one line would both continue a note and follow its end.
   if added.lines.size < count { wording.note_line_splits(original.lines[added.lines.size]) }
   if count < added.lines.size { wording.note_line_splits(added.lines[count]) }
   prove added.lines.size == count

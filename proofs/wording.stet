@@ -75,10 +75,7 @@ pub proof fn note_line_splits(line: Line) {
       one_word("note")
       adding_any_text("note", line.text)
     }
-    else => {
-      adding_a_word(" ", line.lead.mark)
-      adding_any_text("  " + line.lead.mark, line.text)
-    }
+    else => adding_any_text("  " + line.lead.mark, line.text)
   }
 }
 
