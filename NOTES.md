@@ -20,6 +20,7 @@ None.
 10. A place that has been drawn never changes, whatever I ask, feed or replay afterward.
 11. A note takes no digits, and never changes a result or a figure, whatever it says.
 12. A pool without notes has the same transcript as it had before there were notes.
+13. A program that imports the package can be released, whichever calls it uses.
 
 ## Other rules
 - The spec's "loses nothing" means that a request that can't be attempted changes nothing, and that

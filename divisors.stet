@@ -4,9 +4,8 @@ import big { Integer }
 
 // The library's gcd is many times faster than Euclid's on long numbers, but it isn't proved.
 pub fn greatest_common_divisor(a: Integer, b: Integer) -> Integer {
-  proved require a.value() >= 0, b.value() >= 0
-  claim result.value() >= 0
-  claim if a.value() <= Int.max_value() and b.value() <= Int.max_value() {
+  claim if a.value() >= 0 and b.value() >= 0 { result.value() >= 0 }
+  claim if 0 <= a.value() <= Int.max_value() and 0 <= b.value() <= Int.max_value() {
     result.value() == gcd(a.value(), b.value()) <= Int.max_value()
   }
 
@@ -17,8 +16,7 @@ pub fn greatest_common_divisor(a: Integer, b: Integer) -> Integer {
 
 // The same, for a caller that won't go on to divide both numbers by it.
 pub fn checked_gcd(a: Integer, b: Integer) -> Integer {
-  proved require a.value() >= 0, b.value() >= 0
-  claim is_gcd(result.value(), a.value(), b.value())
+  claim if a.value() >= 0 and b.value() >= 0 { is_gcd(result.value(), a.value(), b.value()) }
 
   divisor = greatest_common_divisor(a, b)
   if not a.is_zero() { _ = divide_exactly(a, divisor) }
@@ -27,13 +25,14 @@ pub fn checked_gcd(a: Integer, b: Integer) -> Integer {
 }
 
 fn euclid(a: Int, b: Int) -> Int {
-  proved require a >= 0, b >= 0
-  claim result == gcd(a, b)
+  claim if a >= 0 and b >= 0 { result == gcd(a, b) }
 
   var divisor = a, rest = b
   while rest > 0 {
     // Each step keeps the pair's gcd.
-    invariant rest >= 0 and gcd(divisor, rest) == gcd(a, b)
+    invariant if a >= 0 and b >= 0 {
+      divisor >= 0 and rest >= 0 and gcd(divisor, rest) == gcd(a, b)
+    }
 
     (divisor, rest) = (rest, divisor % rest)
   }

@@ -40,7 +40,7 @@ pub fn Leftover.mixed_with(self, digit: Digit) -> Leftover {
 // Finds which stretch the value is in, either an outcome's or the spare one, and keeps its place
 // in that stretch.
 pub fn Leftover.cut(self, odds: Odds) -> Cut {
-  proved require @size.value() >= odds.tickets.value()
+  require @size.compare(odds.tickets) >= 0
   claim is_cut(result, @value.value(), @size.value(), odds)
 
   Division { quotient: share, remainder: spare } = divide(@size, odds.tickets)
@@ -56,9 +56,10 @@ pub fn Leftover.cut(self, odds: Odds) -> Cut {
 }
 
 pub fn divide(number: Integer, divisor: Integer) -> Division {
-  proved require number.value() >= 0, divisor.value() >= 1
-  claim result.quotient.value() == number.value() / divisor.value()
-  claim result.remainder.value() == number.value() % divisor.value()
+  claim if number.value() >= 0 and divisor.value() >= 1 {
+    result.quotient.value() == number.value() / divisor.value()
+      and result.remainder.value() == number.value() % divisor.value()
+  }
 
   number.div_rem_floor(divisor) else panic("the divisor is at least 1")
 }

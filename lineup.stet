@@ -40,9 +40,10 @@ const one = Integer.from_int(1)
 
 // Lines up `count` entrants who each weigh 1.
 pub fn Lineup.equal(count: Integer) -> Frozen<Lineup> {
-  proved require count.value() >= 1
-  claim result.count.value() == count.value() == result.total.value()
-  claim every weight in result.weights() { weight == 1 }
+  claim if count.value() >= 1 {
+    result.count.value() == count.value() == result.total.value()
+      and every weight in result.weights() { weight == 1 }
+  }
 
   run(count, one, count)
 }
@@ -50,8 +51,10 @@ pub fn Lineup.equal(count: Integer) -> Frozen<Lineup> {
 // allow(deep-input): each call halves the list.
 pub fn Lineup.weighted(weights: [Integer]) -> Frozen<Lineup> {
   require not weights.is_empty()
-  proved require every weight in weights { weight.value() >= 0 }
-  claim result.weights() == weights.map(weight => weight.value())
+  claim if every weight in weights { weight.value() >= 0 } {
+    result.weights() == weights.map(weight => weight.value())
+  }
+
   claim terminates
 
   if weights is [weight] {
@@ -64,20 +67,41 @@ pub fn Lineup.weighted(weights: [Integer]) -> Frozen<Lineup> {
 
 // Lays the weights end to end, and returns the entrant whose weight covers this point.
 pub fn Lineup.entrant_at(self, point: Integer) -> Entrant {
-  proved require 0 <= point.value() < @total.value()
-  claim 0 <= result.position.value() < @count.value()
-  claim result.start.value() == @weights()[..result.position.value()].sum()
-  claim result.weight.value() == @weights()[result.position.value()]
-  claim result.start.value() <= point.value() < result.start.value() + result.weight.value()
+  spec is_covered = 0 <= point.value() < @total.value()
+
+  claim if is_covered { 0 <= result.position.value() < @count.value() }
+  claim if is_covered {
+    result.start.value() == @weights()[..result.position.value()].sum()
+  }
+
+  claim if is_covered { result.weight.value() == @weights()[result.position.value()] }
+  claim if is_covered {
+    result.start.value() <= point.value() < result.start.value() + result.weight.value()
+  }
 
   match @parts {
-    :run(_) => {
+    :run(length) => {
       position = divide(point, @factor).quotient
+      prove if is_covered { position.value() < length.value() and @factor.value() >= 1 }
+      prove if is_covered {
+        @weights()[..position.value()]
+          == run_weights(position.value(), @factor.value(), position.value())
+      }
+
+      prove if is_covered {
+        @weights()[..position.value()].sum() == position.value() * @factor.value()
+      }
+
       Entrant { position, start: position.mul(@factor), weight: @factor }
     }
     :halves(left, right) => {
       if point.compare(left.total) < 0 { return left.entrant_at(point) }
       found = right.entrant_at(point.sub(left.total))
+      prove if is_covered {
+        @weights()[..left.count.value() + found.position.value()]
+          == left.weights() + right.weights()[..found.position.value()]
+      }
+
       Entrant {
         position: left.count.add(found.position),
         start: left.total.add(found.start),
@@ -89,11 +113,15 @@ pub fn Lineup.entrant_at(self, point: Integer) -> Entrant {
 
 // Returns the lineup with this entrant's weight set to 0.
 pub fn Lineup.without(self, position: Integer) -> Frozen<Lineup> {
-  proved require 0 <= position.value() < @count.value(), @weights()[position.value()] > 0
-  claim result.weights() == @weights().with_item_at(position.value(), 0)
+  spec is_left = 0 <= position.value() < @count.value() and @weights()[position.value()] > 0
+
+  claim if is_left {
+    result.weights() == @weights().with_item_at(position.value(), 0)
+  }
 
   match @parts {
     :run(length) => {
+      prove if is_left { position.value() < length.value() }  // So the `require` holds.
       next = position.add_int(1)
       front = run(position, @factor, next)
       if next.compare(@count) == 0 { return front }
@@ -108,9 +136,10 @@ pub fn Lineup.without(self, position: Integer) -> Frozen<Lineup> {
 }
 
 // Of `count` entrants, the first `length` have this weight, and the rest have 0.
+// allow(slow-guard): it goes through these numbers anyway.
 fn run(length: Integer, weight: Integer, count: Integer) -> Frozen<Lineup> {
-  proved require 0 <= length.value() <= count.value(), count.value() >= 1
-  proved require weight.value() >= 1 or weight.value() == length.value() == 0
+  require length.sign() >= 0, length.compare(count) <= 0, count.sign() > 0
+  require weight.sign() > 0 or (weight.is_zero() and length.is_zero())
   claim result.weights() == run_weights(length.value(), weight.value(), count.value())
   claim result.total.value() == length.value() * weight.value()
 

@@ -55,7 +55,7 @@ pub fn Note.of(text: Str) -> Note fails BadNote {
 }
 
 // Reads the note that begins on a transcript's line, and goes on in any marked lines that follow.
-pub fn Note.read(first: Str, following: [Str]) -> Note {
+internal fn Note.read(first: Str, following: [Str]) -> Note {
   proved require has_mark(first, :start)
   claim result.is_read_from([first] + without_blanks(following))
 

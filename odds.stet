@@ -21,7 +21,7 @@ pub data Block { outcome: Integer, first: Integer, count: Integer }
 
 // Returns the odds of `count` equally likely outcomes.
 pub fn Odds.equal(take count: Integer) -> Odds {
-  proved require count.value() >= 1
+  require count.sign() > 0
   claim result.outcome_count() == old count.value() == result.tickets.value()
   claim every outcome in 0..result.outcome_count() { result.tickets_of(outcome) == 1 }
   claim result.is_in_lowest_terms()
@@ -31,9 +31,10 @@ pub fn Odds.equal(take count: Integer) -> Odds {
 
 // Returns odds in proportion to the weights. They're put in lowest terms, so that 50 to 50 needs no
 // larger a pool than 1 to 1 does.
+// allow(slow-guard): it goes through the weights anyway.
 pub fn Odds.weighted(weights: [Integer]) -> Odds {
-  proved require every weight in weights { weight.value() >= 0 }
-  proved require any weight in weights { weight.value() > 0 }
+  require every weight in weights { weight.sign() >= 0 }
+  require any weight in weights { weight.sign() > 0 }
   claim result.outcome_count() == weights.size
 
   // An outcome's part of the tickets is exactly its part of the total weight.
@@ -69,7 +70,7 @@ pub fn Odds.weighted(weights: [Integer]) -> Odds {
 
 // Returns the odds that `weighted` would give a lineup's weights, without listing them.
 pub fn Odds.among(lineup: Frozen<Lineup>) -> Odds {
-  proved require lineup.total.value() > 0
+  require lineup.total.sign() > 0
   claim result.are_odds_of(lineup.weights())
   claim if lineup.has_int_weights() { result.is_in_lowest_terms() }
 
@@ -91,9 +92,12 @@ pub fn Odds.among(lineup: Frozen<Lineup>) -> Odds {
 
 // Returns the block that a ticket is in.
 pub fn Odds.block_of(self, ticket: Integer) -> Block {
-  proved require 0 <= ticket.value() < @tickets.value()
-  claim @is_block(result)
-  claim result.first.value() <= ticket.value() < result.first.value() + result.count.value()
+  spec is_ticket = 0 <= ticket.value() < @tickets.value()
+
+  claim if is_ticket { @is_block(result) }
+  claim if is_ticket {
+    result.first.value() <= ticket.value() < result.first.value() + result.count.value()
+  }
 
   match @layout {
     :one_each => Block { outcome: ticket, first: ticket, count: Integer.from_int(1) }
@@ -104,7 +108,7 @@ pub fn Odds.block_of(self, ticket: Integer) -> Block {
     }
     :lined_up(lineup) => {
       entrant = lineup.entrant_at(ticket.mul(lineup.factor))
-      proof @follows(lineup, entrant.position.value())
+      proof if is_ticket { @follows(lineup, entrant.position.value()) }
       Block {
         outcome: entrant.position,
         first: divide_exactly(entrant.start, lineup.factor),
@@ -124,13 +128,17 @@ pub fn Odds.counts(self) -> List<Integer> {
 }
 
 fn common_factor(weights: [Integer]) -> Integer {
-  proved require every weight in weights { weight.value() >= 0 }
-  claim result.value() >= 1
-  claim if are_ints(weights) { result.value() == gcd_of(weights) }
+  spec are_weights = every weight in weights { weight.value() >= 0 }
+
+  claim if are_weights { result.value() >= 1 }
+  claim if are_weights and are_ints(weights) { result.value() == gcd_of(weights) }
 
   var factor = Integer.from_int(0)
   for at, weight in weights {
-    invariant if are_ints(weights) { factor.value() == gcd_of(weights[..at]) <= Int.max_value() }
+    invariant if are_weights { factor.value() >= 0 }
+    invariant if are_weights and are_ints(weights) {
+      factor.value() == gcd_of(weights[..at]) <= Int.max_value()
+    }
 
     factor = greatest_common_divisor(factor, weight)
   }

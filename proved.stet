@@ -85,7 +85,9 @@ pub proof fn rejection_is_one_to_one(cut: Cut, value: Int, size: Int, odds: Odds
 pub proof fn no_ticket_never_wins(pool: Leftover, odds: Odds) {
   require pool.size.value() >= odds.tickets.value()
 
-  claim if pool.cut(odds).winner is some(block) { odds.tickets_of(block.outcome.value()) > 0 }
+  claim if pool.cut(odds) returns cut and cut.winner is some(block) {
+    odds.tickets_of(block.outcome.value()) > 0
+  }
 }
 
 // This is `winning_is_one_to_one` for a whole draw, with its waiting digits and its rejections.

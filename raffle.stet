@@ -68,7 +68,9 @@ pub fn Raffle.odds(self) -> Odds fails BadRaffle {
 
   claim if succeeds and has_int_weights(@entrants.question) { result.is_in_lowest_terms() }
 
+  prove (@left.total.value() > 0) == (@left.weights().count(weight => weight > 0) > 0)
   if @left.total.is_zero() { fail :too_few_entrants }
+  prove @left.total.value() > 0  // So the `require` holds.
   Odds.among(@left)
 }
 
@@ -141,12 +143,11 @@ pub spec fn Raffle.is_after_drawing(
     }
 }
 
-// These are ordinary code, so that they can make the real calls. Only claims use them.
-
-pub fn as_opened(entrants: Request) -> Raffle? {
-  Raffle.new(entrants) catch _ { none }
+pub spec fn Raffle.next_odds(self) -> Odds? {
+  if @left.total.value() > 0 { Odds.among(@left) } else { none }
 }
 
-pub fn Raffle.next_odds(self) -> Odds? {
-  @odds() catch _ { none }
+// This is ordinary code, so that it can make the real call. Only claims use it.
+pub fn as_opened(entrants: Request) -> Raffle? {
+  Raffle.new(entrants) catch _ { none }
 }

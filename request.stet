@@ -105,7 +105,9 @@ fn odds_of(question: Question) -> Odds fails BadRequest {
   match question {
     :range(low, high) => {
       if low.compare(high) > 0 { fail :empty_range }
-      Odds.equal(high.sub(low).add_int(1))
+      count = high.sub(low).add_int(1)
+      prove count.value() >= 1  // So the `require` holds.
+      Odds.equal(count)
     }
     :choice(weights) => {
       for at, weight in weights {
@@ -117,7 +119,9 @@ fn odds_of(question: Question) -> Odds fails BadRequest {
     }
     :flip(heads, out_of) => {
       if out_of.sign() <= 0 or heads.sign() < 0 or heads.compare(out_of) > 0 { fail :not_a_chance }
-      Odds.weighted([heads, out_of.sub(heads)])
+      tails = out_of.sub(heads)
+      prove tails.value() >= 0 and heads.value() + tails.value() > 0  // So the `require` holds.
+      Odds.weighted([heads, tails])
     }
   }
 }

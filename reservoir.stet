@@ -125,8 +125,9 @@ pub fn Reservoir.topped_up(self, odds: Odds) -> (Leftover, Size) {
 
 // A size that the tickets divide can't be rejected, so it needs no headroom.
 pub fn wants_more(size: Integer, tickets: Integer, headroom: Headroom) -> Bool {
-  proved require size.value() >= 1, tickets.value() >= 1
-  claim result == is_short(size.value(), tickets.value(), headroom)
+  claim if size.value() >= 1 and tickets.value() >= 1 {
+    result == is_short(size.value(), tickets.value(), headroom)
+  }
 
   division = divide(size, tickets)
   not division.remainder.is_zero() and division.quotient.compare(Integer.from_int(headroom)) < 0
