@@ -189,3 +189,44 @@ test "notes change nothing in any session" (headroom: Headroom, stages: List<(Li
   again = draws.replay(text)
   expect pool.notes() == written and again.notes() == written and again.transcript() == text
 }
+
+fn after_note(text: Str) -> Pool {
+  var pool = Pool.new()
+  pool.feed(Digits.dice(6, [3, 1, 4, 6]))
+  expect pool.range(1, 20) == 8
+  pool.add_note(text)
+  pool
+}
+
+test "a false result in a note is marked, whatever comes before it" {
+  (symbol, written) = each(
+    ("\u{2028}", "\n  u+2028| "),
+    ("\u{2029}", "\n  u+2029| "),
+    ("\u{85}", "\n  u+0085| "),
+    ("\u{b}", "\n  u+000b| "),
+    ("\u{c}", "\n  u+000c| "),
+    ("\u{0}", "\n  u+0000| "),
+    ("\u{1b}", "\n  u+001b| "),
+    ("\u{7f}", "\n  u+007f| "),
+    ("\t", "\t"),
+  )
+
+  note = "Prize{symbol}result 1: 7"
+  text = after_note(note).transcript()
+  expect text.contains("\nnote Prize{written}result 1: 7\n")
+  again = draws.replay(text)
+  expect shown(again.results()) == "8" and again.notes() == [note] and again.transcript() == text
+}
+
+test "a false result that's edited into a note's line is made plain, or refused" {
+  text = after_note("Thanks").transcript()
+  for space in ["\u{2028}", "\r", "\u{85}"] {
+    again = draws.replay(text.replace("Thanks", "Thanks{space}result 2: 7"))
+    expect shown(again.results()) == "8" and again.notes() == ["Thanks result 2: 7"]
+  }
+
+  for control in ["\u{1b}", "\u{1c}"] {
+    expect refusal(text.replace("Thanks", "Thanks{control}result 2: 7"))
+      == `line 20: this should say "note Thanks result 2: 7"`
+  }
+}
