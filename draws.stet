@@ -305,6 +305,9 @@ pub fn Pool.figures(self) -> Figures {
 pub fn Pool.transcript(self) -> Text {
   claim without_blanks(result.lines()) == @lines()
 
+  // Nothing that a note says can begin a line of its own, or write over another.
+  claim every line in without_blanks(result.lines()) { lines.stays_in_line(line) }
+
   transcript.sheet_of(@history, @reservoir).into_text()
 }
 

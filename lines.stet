@@ -104,6 +104,16 @@ pub spec fn has_no_break(text: [u8]) -> Bool {
   every byte in text { byte != '\r' and byte != '\n' }
 }
 
+// No viewer would break a line at any of this text, and no terminal would take any as a command.
+pub spec fn stays_in_line(text: [u8]) -> Bool {
+  every n in utf8_chars(text) { not is_line_ender(n) }
+}
+
+// Every control character but tab, and the line and paragraph separators.
+pub spec fn is_line_ender(n: Int) -> Bool {
+  n != 0x9 and n is 0..=0x1f | 0x7f..=0x9f | 0x2028 | 0x2029
+}
+
 // Every line but a note's is like this.
 pub spec fn is_plain(line: [u8]) -> Bool {
   is_printable(line) and line.size >= 3 and line[2] != ' '

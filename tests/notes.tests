@@ -230,3 +230,46 @@ test "a false result that's edited into a note's line is made plain, or refused"
       == `line 20: this should say "note Thanks result 2: 7"`
   }
 }
+
+// Goes by Unicode's categories, and not by the package's own list.
+fn could_move_text(symbol: Char) -> Bool {
+  symbol != '\t' and unicode.category(symbol) is :control | :line_separator | :paragraph_separator
+}
+
+fn mark_after(symbol: Char) -> Text {
+  match symbol {
+    '\n' => "|"
+    '\r' => "cr|"
+    else => "u+{Int(symbol).hex(4)}|"
+  }
+}
+
+fn characters(codes: [Int]) -> List<Char> { codes.filter_map(code => Char.of(u32(code))) }
+
+test "a character gets a mark just if it could move a note's text, and always comes back" {
+  symbols = characters(List.filled_by(0x3100, code => code) + [0xfeff, 0x12028, 0x10ffff])
+  note = symbols.map(symbol => "x{symbol}").join("")
+  text = after_note(note).transcript()
+  expect text.char_list().all(symbol => symbol == '\n' or not could_move_text(symbol))
+  expect text.lines()[20..]
+      .filter(line => line.starts_with("  "))
+      .map(line => "{line[2..].cut(' ').0}")
+    == symbols.filter(could_move_text).map(symbol => mark_after(symbol))
+
+  again = draws.replay(text)
+  expect again.notes() == [note] and again.transcript() == text
+}
+
+test "no such character gets into a replayed note without its mark" {
+  (line, number) = each(("note a", 20), ("| b", 21), ("cr| c", 22))
+  text = after_note("a\nb\rc").transcript()
+  for symbol in characters(List.filled_by(0x2100, code => code)) {
+    if symbol == '\n' or not could_move_text(symbol) { continue }
+    edited = text.replace(line, "{line}{symbol}x")
+    if symbol.is_space() {
+      expect draws.replay(edited).transcript() == text.replace(line, "{line} x")
+    } else {
+      expect draws.replay(edited) fails draws.BadTranscript(e) and e.line == number
+    }
+  }
+}
