@@ -21,6 +21,7 @@ None.
 11. A note takes no digits, and never changes a result or a figure, whatever it says.
 12. A pool without notes has the same transcript as it had before there were notes.
 13. A program that imports the package can be released, whichever calls it uses.
+14. No written line of a note holds a line break, or any control character but tab.
 
 ## Other rules
 - The spec's "loses nothing" means that a request that can't be attempted changes nothing, and that
@@ -53,8 +54,12 @@ None.
 - A transcript gives a raffle's entrants, and how its tickets are dealt, where it was opened. A
   place's lines list neither the entrants nor the earlier winners.
 - A note may have several lines. Each after the first is written behind a mark, so that it can't
-  pass for working: `|` after an LF, `crlf|` after a CR LF, and `cr|` after a CR alone.
+  pass for working: `|` after an LF, `crlf|` after a CR LF, and `cr|` after a CR alone. After U+2028,
+  U+2029 or any other control character but tab, it's "u+", four lowercase hex digits and "|". A
+  replay accepts no other marks, so not `u+000a|` or `u+001B|`.
 - Only "" is an empty note. One that's all white space is kept like any other.
 - A replay takes a note's text as it stands, after "note" or the mark and one space of any kind. So
-  if a transcript's spaces were changed on the way, its notes have the changed ones. A CR within a
-  line is read as a space, and "note" with no text and no further line as a note of one space.
+  if a transcript's spaces were changed on the way, its notes have the changed ones. "note" with no
+  text and no further line is read as a note of one space.
+- A character that should have had a mark is read as a space if it's white space. Otherwise its line
+  is refused, and the message shows that line with a space in its place.

@@ -308,6 +308,7 @@ pub fn Pool.transcript(self) -> Text {
   // Nothing that a note says can begin a line of its own, or write over another.
   claim every line in without_blanks(result.lines()) { lines.stays_in_line(line) }
 
+  proof wording.lines_stay_in_line(@history, @reservoir)
   transcript.sheet_of(@history, @reservoir).into_text()
 }
 

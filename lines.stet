@@ -21,13 +21,24 @@ pub fn with_plain_spaces(line: Str) -> Text {
   plain
 }
 
-// Returns the rest of a line, after its first word and the one space that follows that. The other
-// spaces stay as they are, apart from any that could end a line.
+// Whether a note's line has to end at this character, since a viewer or a terminal may act on it.
+pub fn ends_a_line(symbol: Char) -> Bool {
+  claim result == is_line_ender(Int(symbol))
+
+  symbol is '\u{0}'..='\u{8}' | '\n'..='\u{1f}' | '\u{7f}'..='\u{9f}' | '\u{2028}' | '\u{2029}'
+}
+
+// Returns the rest of a line, after its first word and the one space that follows that, with a
+// space for each character that could end a line. Unless that was white space, the words then
+// differ, so a replay refuses the line.
 pub fn after_first_word(line: Str) -> Text {
-  claim has_no_break(result)
-  claim if not words_in(line).is_empty() { words_in(result) == words_in(line)[1..] }
+  claim has_no_break(result) and stays_in_line(result)
+  claim if not words_in(line).is_empty() and all_stay_in_line(words_in(line)) {
+    words_in(result) == words_in(line)[1..]
+  }
+
   claim every start: Int, end: Int {
-    if has_first_word(line, start, end) and has_no_break(line) { result == line.bytes[end + 1..] }
+    if has_first_word(line, start, end) and stays_in_line(line) { result == line.bytes[end + 1..] }
   }
 
   symbols = line.char_list()
@@ -42,10 +53,10 @@ pub fn after_first_word(line: Str) -> Text {
   while at < symbols.size and not symbols[at].is_space() { at += 1 }
 
   kept = symbols[min(at + 1, symbols.size)..]
-  rest = Text.from_chars(kept.map(symbol => if symbol is '\r' | '\n' { ' ' } else { symbol }))
+  rest = Text.from_chars(kept.map(symbol => if ends_a_line(symbol) { ' ' } else { symbol }))
   proof rest_has_the_other_words(line, word_start, at, rest)
   prove every start: Int, end: Int {
-    if has_first_word(line, start, end) and has_no_break(line) { rest == line.bytes[end + 1..] }
+    if has_first_word(line, start, end) and stays_in_line(line) { rest == line.bytes[end + 1..] }
   } by {
     rest_is_exact(line, word_start, at, rest, start, end)
   }
@@ -107,6 +118,10 @@ pub spec fn has_no_break(text: [u8]) -> Bool {
 // No viewer would break a line at any of this text, and no terminal would take any as a command.
 pub spec fn stays_in_line(text: [u8]) -> Bool {
   every n in utf8_chars(text) { not is_line_ender(n) }
+}
+
+pub spec fn all_stay_in_line(texts: [List<u8>]) -> Bool {
+  every text in texts { stays_in_line(text) }
 }
 
 // Every control character but tab, and the line and paragraph separators.

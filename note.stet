@@ -1,18 +1,40 @@
 // A user's remark, kept as the lines that a transcript shows it in.
 
 import ./lines {
-  adding_any_text, after_first_word, has_first_word, has_no_break, is_blank,
-  printable_is_plainly_spaced, with_plain_spaces, without_blanks, words_in,
+  adding_any_text, all_stay_in_line, stays_in_line, after_first_word, ends_a_line, has_first_word,
+  has_no_break, is_blank, printable_is_plainly_spaced, with_plain_spaces, without_blanks, words_in,
 }
-import ./wording { note_line, note_line_splits, note_lines }
+import ./wording { mark_of, note_line, note_line_splits, note_lines }
 
-// What comes before a line of a note, and the word that begins that line in a transcript. The mark
-// keeps the line from passing for working, and lets a replay restore the very same line break.
-pub table Lead | line_break: Str | mark: Str {
-  start        | ""              | "note"
-  lf           | "\n"            | "|"
-  crlf         | "\r\n"          | "crlf|"
-  cr           | "\r"            | "cr|"
+// What comes before a line of a note.
+pub type Lead = start | lf | crlf | cr | other(OtherEnder)
+
+pub type OtherEnder = Char where ends_a_line(it) and it is not '\n' | '\r'
+
+fn Lead.line_break(self) -> Text {
+  claim result == break_of(self)
+
+  match self {
+    :start => ""
+    :lf => "\n"
+    :crlf => "\r\n"
+    :cr => "\r"
+    :other(symbol) => "{symbol}"
+  }
+}
+
+// Returns the word that begins the line in a transcript. It keeps the line from passing for
+// working, and lets a replay restore the very same line break.
+pub fn Lead.mark(self) -> Text {
+  claim result == mark_of(self)
+
+  match self {
+    :start => "note"
+    :lf => "|"
+    :crlf => "crlf|"
+    :cr => "cr|"
+    :other(symbol) => "u+{Int(symbol).hex(4)}|"
+  }
 }
 
 pub data Line { lead: Lead, text: Text }
@@ -26,32 +48,39 @@ BadNote is Shown {
   fn text(self) -> Text { "a note can't be empty" }
 }
 
-const line_breaks = ascii_set("\r\n")
-
 pub fn Note.of(text: Str) -> Note fails BadNote {
   claim fails == text.is_empty()
   claim if succeeds { joined(result.lines) == text }
 
   if text.is_empty() { fail :empty }
-  var lines = List<Line>(), lead = Lead.start, rest = text
-  while rest.bytes.find_in(line_breaks) is some(end) {
-    invariant are_well_formed(lines) and (lead is :start) == lines.is_empty()
-    invariant joined(lines) + lead.line_break + rest == text
+  var lines = List<Line>(), line = Line { lead: :start, text: "" }
+  for symbol in text.chars {
+    invariant are_well_formed(lines + [line])
+    invariant joined(lines) + break_of(line.lead) + line.text + _rest == text
 
-    lines.push(Line { lead, text: rest[..end] })
-    lead = if rest[end] == '\n' {
-      :lf
-    } else if rest[end..].starts_with("\r\n") {
-      :crlf
+    if not ends_a_line(symbol) {
+      proof utf8_chars_join(line.text, "{symbol}")
+      line.text.push_char(symbol)
+    } else if symbol == '\n' and line.lead is :cr and line.text.is_empty() {
+      line.lead = :crlf
     } else {
-      :cr
+      lines.push(line)
+      line = Line { lead: lead_after(symbol), text: "" }
     }
-
-    rest = rest[end + lead.line_break.size..]
   }
 
-  lines.push(Line { lead, text: rest })
+  lines.push(line)
   Note { lines }
+}
+
+fn lead_after(symbol: Char) -> Lead {
+  require ends_a_line(symbol)
+
+  match symbol {
+    '\n' => :lf
+    '\r' => :cr
+    else => :other(symbol)
+  }
 }
 
 // Reads the note that begins on a transcript's line, and goes on in any marked lines that follow.
@@ -93,13 +122,14 @@ internal fn Note.read(first: Str, following: [Str]) -> Note {
 
 fn Line.read(lead: Lead, written: Str) -> Line {
   proved require has_mark(written, lead)
-  claim result.lead == lead and has_no_break(result.text) and result.is_read_from(written)
+  claim result.lead == lead and result.is_one_line() and result.is_read_from(written)
 
   line = Line { lead, text: after_first_word(written) }
   prove every original: Line {
-    if written == note_line(original) and has_no_break(original.text) { line == original }
+    if written == note_line(original) and original.is_one_line() { line == original }
   } by {
     note_line_splits(original)
+    wording.note_line_stays_in_line(original)
     prove has_first_word(
       written,
       if lead is :start { 0 } else { 2 },
@@ -115,22 +145,48 @@ fn continuing_lead(line: Str) -> Lead? {
   claim if result is some(lead) { lead is not :start and has_mark(line, lead) }
 
   plain = with_plain_spaces(line)
-  word = try plain.words().first()
-  Lead.all.first_where(lead => lead is not :start and lead.mark == word)
+  lead_marked(try plain.words().first())
+}
+
+fn lead_marked(word: Str) -> Lead? {
+  claim every lead: Lead {
+    (result == some(lead)) == (lead is not :start and mark_of(lead) == word)
+  }
+
+  match word {
+    "|" => :lf
+    "crlf|" => :crlf
+    "cr|" => :cr
+    else => {
+      code = try (try word.bytes.slice(2, 6)).parse_digits(16)
+      lead = Lead.other(try OtherEnder.of(try Char.of(try u32.of(code))))
+      if lead.mark() == word { lead } else { none }
+    }
+  }
 }
 
 pub fn Note.text(self) -> Text {
   claim result == joined(@lines)
 
   var text = ""
-  for line in @lines { text.add("{line.lead.line_break}{line.text}") }
+  for line in @lines { text.add("{line.lead.line_break()}{line.text}") }
   text
 }
 
 // The claims are written in terms of these definitions.
 
 pub spec fn joined(lines: [Line]) -> [u8] {
-  lines.flat_map(line => line.lead.line_break + line.text)
+  lines.flat_map(line => break_of(line.lead) + line.text)
+}
+
+spec fn break_of(lead: Lead) -> [u8] {
+  match lead {
+    :start => ""
+    :lf => "\n"
+    :crlf => "\r\n"
+    :cr => "\r"
+    :other(symbol) => "{symbol}"
+  }
 }
 
 pub spec fn make_a_note(lines: [Line]) -> Bool {
@@ -138,18 +194,18 @@ pub spec fn make_a_note(lines: [Line]) -> Bool {
 }
 
 spec fn are_well_formed(lines: [Line]) -> Bool {
-  every at, line in lines {
-    (line.lead is :start) == (at == 0) and has_no_break(line.text)
-  }
+  every at, line in lines { (line.lead is :start) == (at == 0) and line.is_one_line() }
 }
 
+pub spec fn Line.is_one_line(self) -> Bool { has_no_break(@text) and stays_in_line(@text) }
+
 spec fn has_mark(line: [u8], lead: Lead) -> Bool {
-  words_in(line).size > 0 and words_in(line)[0] == lead.mark
+  words_in(line).size > 0 and words_in(line)[0] == mark_of(lead)
 }
 
 // Whether a line with these words belongs to the note before it.
 pub spec fn continues(words: [List<u8>]) -> Bool {
-  words.size > 0 and (words[0] == "|" or words[0] == "crlf|" or words[0] == "cr|")
+  words.size > 0 and any lead: Lead { lead is not :start and words[0] == mark_of(lead) }
 }
 
 // The note has the words of the first few lines, and the next doesn't continue it. If those lines
@@ -157,7 +213,7 @@ pub spec fn continues(words: [List<u8>]) -> Bool {
 pub spec fn Note.is_read_from(self, written: [List<u8>]) -> Bool {
   @lines.size <= written.size
     and (@lines.size == written.size or not continues(words_in(written[@lines.size])))
-    and (every at, line in @lines { words_in(note_line(line)) == words_in(written[at]) })
+    and (every at, line in @lines { line.has_words_of(written[at]) })
     and every original: Note {
       if written[..@lines.size] == note_lines(original.lines) { self == original }
     }
@@ -168,7 +224,13 @@ spec fn are_read_from(lines: [Line], written: [List<u8>]) -> Bool {
 }
 
 spec fn Line.is_read_from(self, written: [u8]) -> Bool {
-  words_in(note_line(self)) == words_in(written) and every original: Line {
-    if written == note_line(original) and has_no_break(original.text) { self == original }
+  @has_words_of(written) and every original: Line {
+    if written == note_line(original) and original.is_one_line() { self == original }
   }
+}
+
+// A word with a control character is the only kind that isn't kept.
+spec fn Line.has_words_of(self, written: [u8]) -> Bool {
+  has_mark(written, @lead)
+    and if all_stay_in_line(words_in(written)) { words_in(note_line(self)) == words_in(written) }
 }

@@ -38,7 +38,7 @@ BadTranscript is Shown {
 // Makes a transcript's draws again, and checks each line of its working. It returns the pool as it
 // stood at the end, with its results, figures, raffles and notes, and ready for more draws. Blank
 // lines and the kind and amount of white space within a line don't matter, except that a note's
-// text keeps the spaces that it has here.
+// text keeps the spaces that it has here, apart from any that could end a line.
 //
 // Time and memory grow with the text's length times that of the longest number in its requests. So
 // for a stranger's text, pass the most characters that such a number may have.

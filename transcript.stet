@@ -80,7 +80,7 @@ fn write_note<P: Page>(note: Note, edit page: P) fails P.Failure {
     invariant has_put(page, old page, wording.note_lines(note.lines[..at]), true)
 
     indent = if line.lead is :start { "" } else { "  " }
-    page.put("{indent}{line.lead.mark} {line.text}")
+    page.put("{indent}{line.lead.mark()} {line.text}")
   }
 }
 

@@ -8,9 +8,10 @@ import ./history { Draw, Entry }
 import ./leftover { Cut }
 import ./lines {
   adding_a_word, adding_any_text, are_plain, are_single_lines, is_plain, is_printable, is_word,
-  one_word, printable_is_plainly_spaced, words_in,
+  all_stay_in_line, printable_head_stays_in_line, stays_in_line, words_stay_in_line, one_word,
+  printable_is_plainly_spaced, words_in,
 }
-import ./note { Line }
+import ./note { Lead, Line }
 import ./odds { Block, Odds }
 import ./request { Question }
 import ./reservoir { Attempt, Reservoir, winner_of }
@@ -86,7 +87,7 @@ pub spec fn counted(count: Int, noun: [u8]) -> [u8] {
 }
 
 pub spec fn entry_lines(state: State, entry: Entry) -> [List<u8>] {
-  claim are_single_lines(result)
+  claim are_single_lines(result) and (entry is :noted(_) or are_plain(result))
 
   if entry is :noted(note) { return note_lines(note.lines) }
   if entry is :opened(_, entrants) { return [heading(entry)] + rule_lines(entrants.question) }
@@ -115,12 +116,28 @@ pub spec fn heading(entry: Entry) -> [u8] {
 pub spec fn note_lines(lines: [Line]) -> [List<u8>] { lines.map(line => note_line(line)) }
 
 pub spec fn note_line(line: Line) -> [u8] {
-  match line.lead {
-    :start => "note " + line.text
-    :lf => "  | " + line.text
-    :crlf => "  crlf| " + line.text
-    :cr => "  cr| " + line.text
+  (if line.lead is :start { "" } else { "  " }) + mark_of(line.lead) + " " + line.text
+}
+
+pub spec fn mark_of(lead: Lead) -> [u8] {
+  claim is_word(result)
+
+  match lead {
+    :start => "note"
+    :lf => "|"
+    :crlf => "crlf|"
+    :cr => "cr|"
+    :other(symbol) => {
+      n = Int(symbol)
+      "u+" + [hex_digit(n / 0x1000), hex_digit(n / 0x100), hex_digit(n / 0x10), hex_digit(n)] + "|"
+    }
   }
+}
+
+// The number's last digit, in lowercase.
+spec fn hex_digit(n: Int) -> u8 {
+  digit = n.floor_mod(16)
+  u8(if digit < 10 { '0' + digit } else { 'a' + digit - 10 })
 }
 
 pub spec fn rule_lines(entrants: Question) -> [List<u8>] {

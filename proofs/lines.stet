@@ -15,21 +15,24 @@ spec fn are_code_points(chars: [Int]) -> Bool {
 
 spec fn chars_after(chars: [Int], end: Int) -> [Int] {
   if not 0 <= end < chars.size { return [] }
-  chars[end + 1..].map(n => if n is 0xa | 0xd { 0x20 } else { n })
+  chars[end + 1..].map(n => if is_line_ender(n) { 0x20 } else { n })
 }
 
 proof fn rest_has_the_other_words(line: [u8], start: Int, end: Int, rest: [u8]) {
   require is_utf8(line), is_first_word(utf8_chars(line), start, end)
   require is_utf8(rest), utf8_chars(rest) == chars_after(utf8_chars(line), end)
-  claim has_no_break(rest)
-  claim if not words_in(line).is_empty() { words_in(rest) == words_in(line)[1..] }
+  claim has_no_break(rest) and stays_in_line(rest)
+  claim if not words_in(line).is_empty() and all_stay_in_line(words_in(line)) {
+    words_in(rest) == words_in(line)[1..]
+  }
 
   chars = utf8_chars(line)
   unicode.utf8_round_trips_text(line)
   unicode.utf8_round_trips_text(rest)
   encoding_adds_no_ascii(utf8_chars(rest))
   first_word_is_alone(chars[..end], start)
-  if end < chars.size {
+  if end < chars.size and all_stay_in_line(words_in(line)) {
+    words_keep_all_but_spaces(chars)
     words_part_at_a_space(chars, end)
     prove plainly_encoded(utf8_chars(rest)) == plainly_encoded(chars[end + 1..])
   }
@@ -45,7 +48,7 @@ proof fn rest_is_exact(
 ) {
   require is_utf8(line), is_first_word(utf8_chars(line), start, end)
   require is_utf8(rest), utf8_chars(rest) == chars_after(utf8_chars(line), end)
-  require has_first_word(line, byte_start, byte_end), has_no_break(line)
+  require has_first_word(line, byte_start, byte_end), stays_in_line(line)
   claim rest == line[byte_end + 1..]
 
   (head, tail) = (line[..byte_end + 1], line[byte_end + 1..])
@@ -59,7 +62,6 @@ proof fn rest_is_exact(
   prove start == byte_start
   prove end == byte_end
 
-  decoding_adds_no_break(tail)
   unicode.utf8_round_trips_text(rest)
   unicode.utf8_round_trips_text(tail)
 }
@@ -72,6 +74,43 @@ pub proof fn adding_any_text(head: [u8], text: [u8]) {
   chars = utf8_chars(head + " " + text)
   prove chars == utf8_chars(head) + [0x20] + utf8_chars(text)
   words_part_at_a_space(chars, utf8_chars(head).size)
+}
+
+pub proof fn printable_head_stays_in_line(head: [u8], text: [u8]) {
+  require is_printable(head)
+  claim stays_in_line(head + text) == stays_in_line(text)
+
+  printable_decodes_to_printable(head)
+  utf8_chars_join(head, text)
+}
+
+pub proof fn words_stay_in_line(line: [u8]) {
+  require is_utf8(line), stays_in_line(line)
+  claim all_stay_in_line(words_in(line))
+
+  unicode.utf8_round_trips_text(line)
+  words_keep_all_but_spaces(utf8_chars(line))
+}
+
+// Splitting a line into words drops its white space, and no other character that could end it.
+proof fn words_keep_all_but_spaces(chars: [Int]) {
+  require every n in chars { unicode.is_scalar_value(n) }
+  decreases chars.size
+  claim all_stay_in_line(plainly_encoded(chars).word_list())
+    == every n in chars { is_white_space(n) or not is_line_ender(n) }
+
+  if chars.find_where(n => is_white_space(n)) is some(at) {
+    words_part_at_a_space(chars, at)
+    words_keep_all_but_spaces(chars[..at])
+    words_keep_all_but_spaces(chars[at + 1..])
+    prove chars == chars[..at] + [chars[at]] + chars[at + 1..]
+  } else if not chars.is_empty() {
+    word = plainly_encoded(chars)
+    prove word == unicode.utf8_of_chars(chars)
+    encoding_adds_no_ascii(chars)
+    unicode.utf8_round_trips_chars(chars)
+    prove word.word_list() == [word]
+  }
 }
 
 proof fn first_word_is_alone(chars: [Int], start: Int) {
@@ -112,16 +151,6 @@ proof fn encoding_adds_no_ascii(chars: [Int]) {
   claim every byte in unicode.utf8_of_chars(chars) { byte >= 128 or chars.has(Int(byte)) }
 
   if not chars.is_empty() { encoding_adds_no_ascii(chars[..chars.size - 1]) }
-}
-
-proof fn decoding_adds_no_break(text: [u8]) {
-  require has_no_break(text)
-  decreases text.size
-  claim every n in utf8_chars(text) { n != 0xa and n != 0xd }
-
-  if not text.is_empty() and utf8_whole(text, 0) {
-    decoding_adds_no_break(text[utf8_width(text[0])..])
-  }
 }
 
 proof fn printable_decodes_to_itself(text: [u8]) {

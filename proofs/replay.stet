@@ -137,8 +137,10 @@ proof fn note_is_read_whole(added: Note, original: Note, given: [List<u8>], writ
 
   // If either were longer, one line would both continue a note and follow its end.
   if added.lines.size < count { wording.note_line_splits(original.lines[added.lines.size]) }
-  if count < added.lines.size { wording.note_line_splits(added.lines[count]) }
   prove added.lines.size == count
+  prove every at in 0..count { lines.all_stay_in_line(words_in(written[at])) } by {
+    wording.note_line_stays_in_line(original.lines[at])
+  }
 }
 
 proof fn alike_histories_agree(a: [Entry], b: [Entry], headroom: Headroom) {

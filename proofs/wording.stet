@@ -30,6 +30,47 @@ pub proof fn takes_are_in_order(state: State, taken: [Digit], count: Int) {
   if count < taken.size { takes_are_in_order(state, taken[..taken.size - 1], count) }
 }
 
+// No line of a transcript has a character that could end it.
+
+pub proof fn lines_stay_in_line(history: [Entry], reservoir: Reservoir) {
+  claim all_stay_in_line(lines_of(history, reservoir))
+
+  entries_stay_in_line(history, reservoir.headroom)
+  plain_lines_stay_in_line([closing_line(state_after(history), reservoir)])
+}
+
+proof fn entries_stay_in_line(history: [Entry], headroom: Int) {
+  claim all_stay_in_line(lines_so_far(history, headroom))
+
+  if history.last() is some(last) {
+    earlier = history[..history.size - 1]
+    entries_stay_in_line(earlier, headroom)
+    if last is :noted(note) {
+      prove every line in note.lines { stays_in_line(note_line(line)) } by {
+        note_line_stays_in_line(line)
+      }
+    } else {
+      plain_lines_stay_in_line(entry_lines(state_after(earlier), last))
+    }
+  } else {
+    plain_lines_stay_in_line(opening_lines(headroom))
+  }
+}
+
+proof fn plain_lines_stay_in_line(lines: [List<u8>]) {
+  require are_plain(lines)
+  claim every line in lines { stays_in_line(line) } by { printable_head_stays_in_line(line, "") }
+}
+
+pub proof fn note_line_stays_in_line(line: Line) {
+  require stays_in_line(line.text)
+  claim stays_in_line(note_line(line)) and all_stay_in_line(words_in(note_line(line)))
+
+  indent: [u8] = if line.lead is :start { "" } else { "  " }
+  printable_head_stays_in_line(indent + mark_of(line.lead) + " ", line.text)
+  words_stay_in_line(note_line(line))
+}
+
 // Splitting the lines that a replay goes by gives the words that they were made from.
 
 pub spec fn heading_words(entry: Entry) -> [List<u8>] {
@@ -68,14 +109,14 @@ pub proof fn heading_splits(entry: Entry) {
 }
 
 pub proof fn note_line_splits(line: Line) {
-  claim words_in(note_line(line)) == [line.lead.mark] + words_in(line.text)
+  claim words_in(note_line(line)) == [mark_of(line.lead)] + words_in(line.text)
 
   match line.lead {
     :start => {
       one_word("note")
       adding_any_text("note", line.text)
     }
-    else => adding_any_text("  " + line.lead.mark, line.text)
+    else => adding_any_text("  " + mark_of(line.lead), line.text)
   }
 }
 

@@ -41,5 +41,6 @@ fn check_long_note(text: Str) {
 fn main() {
   check_many_notes()
   check_long_note("Zoë\u{a0} 李明 ".repeat(500_000))
+  check_long_note("a\u{1b}\u{2028}".repeat(300_000))
   check_long_note("a\n\r\n\r".repeat(300_000))
 }

@@ -149,6 +149,9 @@ test "a note or a marked line is refused where a pool couldn't have written it" 
     ("headroom 1", "note x", "line 1: this can't be read"),
     ("feed base 2", "  | x", "line 11: this can't be read"),
     ("feed base 6", "  |x", "line 9: this can't be read"),
+    ("feed base 6", "  u+001B| x", "line 9: this can't be read"),
+    ("feed base 6", "  u+000a| x", "line 9: this can't be read"),
+    ("feed base 6", "  u+0041| x", "line 9: this can't be read"),
     ("feed base 6", "notes x", "line 9: this can't be read"),
     ("  result 1", "note x", `line 27: this should say "result 1: 8"`),
   )
