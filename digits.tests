@@ -92,3 +92,23 @@ test "a refusal says what's wrong" {
   expect "{BadDigits.space_or_control('\u{a0}')}"
     == "the alphabet has white space or a control character, U+00A0"
 }
+
+test "a coin's alphabet with a blank character isn't read as base 3" {
+  alphabet = each(
+    "H\u{2800}T",
+    "HT\u{fffc}",
+    "HT\u{fff9}",
+    "HT\u{600}",
+    "HT\u{13430}",
+    "\u{301}HT",
+    "\u{903}HT",
+    "HT⠁\u{2800}",
+  )
+
+  expect Digits.spelled(alphabet, "HTT") fails :hidden_symbol
+}
+
+test "dice faces and braille cells with dots are digits" {
+  expect Digits.spelled("⚀⚁⚂⚃⚄⚅", "⚂⚀") == Digits.of(6, [2, 0])
+  expect Digits.spelled("⠁⠂", "⠂⠁") == Digits.of(2, [1, 0])
+}
