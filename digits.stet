@@ -111,6 +111,14 @@ pub fn Digits.spelled(alphabet: Str, text: Str) -> Digits fails BadDigits {
     }
   }
 
+  // Nor does anyone toss what only lays out or marks other symbols, or stands for an empty place.
+  claim if succeeds {
+    every symbol in symbols {
+      unicode.category(symbol) is not :format | :nonspacing_mark | :spacing_mark | :enclosing_mark
+        and symbol is not '\u{2800}' | '\u{fffc}'
+    }
+  }
+
   for symbol in alphabet.char_list() {
     if symbol.is_space() or unicode.category(symbol) is :control { fail :space_or_control(symbol) }
   }

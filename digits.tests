@@ -112,3 +112,17 @@ test "dice faces and braille cells with dots are digits" {
   expect Digits.spelled("⚀⚁⚂⚃⚄⚅", "⚂⚀") == Digits.of(6, [2, 0])
   expect Digits.spelled("⠁⠂", "⠂⠁") == Digits.of(2, [1, 0])
 }
+
+test "every format character and mark is refused wherever it is, but not a visible symbol" {
+  for code in 0..=0x10ffff {
+    symbol = Char.of(u32(code)) else continue
+    label = unicode.category(symbol).label
+    if label == "Cf" or label.starts_with("M") or code is 0x2800 | 0xfffc {
+      for alphabet in ["{symbol}HT", "H{symbol}T", "HT{symbol}"] {
+        expect Digits.spelled(alphabet, "HTT") fails :hidden_symbol
+      }
+    } else if code is 0x21..=0x7e | 0x2600..=0x28ff | 0xfffd {
+      expect Digits.spelled("{symbol}é", "é{symbol}") == Digits.of(2, [1, 0])
+    }
+  }
+}
