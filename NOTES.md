@@ -33,8 +33,9 @@ None.
 - Efficiency is the bits delivered over the bits delivered and lost. Those still in the pool don't
   count against it, and it's none until some are spent.
 - Digits with one bad item are refused as a whole. A base has to be at least 2.
-- An alphabet is refused if it has an invisible character, or a symbol that's made of
-  several characters, as flags and some other emoji are.
+- An alphabet is refused if it has a character that Unicode calls ignorable by default, or a symbol
+  that's made of several characters, as flags and some other emoji are. U+2800 is refused even among
+  braille cells. Nothing is promised of what only some fonts show as blank or alike.
 - Asking again for what was asked before costs no more lasting memory for a long list than for a
   short one, even if other requests came between. That goes for another raffle, and a replay, too.
 - A request or a place that was refused, or was too large to attempt, isn't in the transcript.

@@ -140,8 +140,14 @@ pub fn Digits.spelled(alphabet: Str, text: Str) -> Digits fails BadDigits {
 // A byte order mark, an accent or half of a flag would be a digit that never came up by itself.
 fn has_hidden_symbol(alphabet: Str) -> Bool {
   symbols = alphabet.char_list()
-  unicode.grapheme_count(alphabet) != symbols.size
-    or symbols.any(symbol => unicode.is_default_ignorable(symbol))
+  unicode.grapheme_count(alphabet) != symbols.size or symbols.any(symbol => is_hidden(symbol))
+}
+
+fn is_hidden(symbol: Char) -> Bool {
+  unicode.is_default_ignorable(symbol)
+    or unicode.category(symbol) is :format | :nonspacing_mark | :spacing_mark | :enclosing_mark
+    // The blank braille cell, and the place of a lost picture.
+    or symbol is '\u{2800}' | '\u{fffc}'
 }
 
 fn read_symbols(base: Int, text: Str, value_of: fn(Char) -> Int?) -> Digits fails BadDigits {
