@@ -1,11 +1,8 @@
 // Draws and replays large raffles, each of which has to take under 10 seconds.
 
 import draws { Digits, Outcome, Pool, Request }
+import ./support/rolls { rolled }
 import ./support/usage { check_time, cpu_time }
-
-fn rolled(times: Size) -> Digits {
-  Digits.dice(6, List.filled_by(6 * times, at => [3, 1, 4, 6, 2, 5][at % 6]))
-}
 
 fn after_drawing(digits: Digits, entrants: Request, count: Int) -> Pool {
   start = cpu_time()

@@ -15,8 +15,8 @@ pub fn cpu_time() -> Duration {
   1us * (user + system)
 }
 
-// Panics unless the job took under 10 seconds.
-pub fn check_time(job: Str, start: Duration) {
+// Panics unless the job took less than the limit.
+pub fn check_time(job: Str, start: Duration, limit: Duration = 10s) {
   Console.print("{job} took {cpu_time() - start}")
-  if cpu_time() - start >= 10s { panic("that took too long") }
+  if cpu_time() - start >= limit { panic("that took too long") }
 }
