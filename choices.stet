@@ -2,37 +2,41 @@
 
 import ./history { Entry }
 import ./raffle { BadRaffle, Raffle, as_opened }
-import ./request { Request }
+import ./request { Asked, Request }
 
-// The first choice that was drawn with each hash, and the first raffle as it was when it opened. A
-// range or a flip has no list, so it isn't here.
-pub type Choices { by_hash: Map<u64, Request>, raffles: Map<u64, Raffle> = Map() }
-  claim every _, raffle in @raffles { as_opened(raffle.entrants) == some(raffle) }
+// The first choice that came with each hash. A range or a flip has no list, so it isn't here.
+pub type Choices { by_hash: Map<u64, Choice> }
+
+// If a raffle has been opened on it, `raffle` is that one as it was then.
+type Choice { request: Request, raffle: Frozen<Raffle>? = none }
+  claim if @raffle is some(opened) { as_opened(@request.asked) == some(opened.value) }
 
 pub fn Choices.new() -> Choices { Choices { by_hash: Map() } }
 
-// Returns an equal request, which shares its memory with any such choice that came before.
-pub fn Choices.share(edit self, request: Request) -> Request {
-  claim result == request
+// Returns what a request asks, sharing its memory with any such choice that came before.
+pub fn Choices.share(edit self, request: Request) -> Asked {
+  claim result == request.asked
 
-  packed = request.packed else return request
-  first = @by_hash.get_or_insert(packed.hash, request)
+  packed = request.packed else return request.asked
+  edit first = @by_hash.get_or_insert(packed.hash, Choice { request })
 
   // A list that only has the same hash as another goes unshared, so forged ones can't slow a
   // replay.
-  if first.is_same_choice(request) { first } else { request }
+  if first.request.recognize(request) { first.request.asked } else { request.asked }
 }
 
 // Returns a new raffle, which shares its memory with any that was opened on the same choice.
 pub fn Choices.new_raffle(edit self, entrants: Request) -> Raffle fails BadRaffle {
   claim fails == (entrants.question is :flip(_, _))
   claim if fails { identical(self, old self) }
-  claim if succeeds { as_opened(entrants) == some(result) }
+  claim if succeeds { as_opened(entrants.asked) == some(result) }
 
-  packed = entrants.packed else return Raffle.new(entrants)
-  if not @raffles.has(packed.hash) { @raffles[packed.hash] = Raffle.new(@share(entrants)) }
-  first = @raffles[packed.hash]
-  if first.entrants.is_same_choice(entrants) { first } else { Raffle.new(entrants) }
+  packed = entrants.packed else return Raffle.new(entrants.asked)
+  edit first = @by_hash.get_or_insert(packed.hash, Choice { request: entrants })
+  if not first.request.recognize(entrants) { return Raffle.new(entrants.asked) }
+  opened = first.raffle else Frozen.of(Raffle.new(first.request.asked))
+  first.raffle = opened
+  opened.value
 }
 
 // The claims are written in terms of these definitions.
@@ -42,21 +46,21 @@ pub spec fn choices_in(history: [Entry]) -> Choices? {
   earlier = try choices_in(history[..history.size - 1])
   match last {
     :fed(_) | :noted(_) => earlier
-    :drew(draw) => if draw.place is none { earlier.after_sharing(draw.request) } else { earlier }
+    :drew(draw) => if draw.place is none { earlier.after_sharing(draw.asked) } else { earlier }
     :opened(_, entrants) => earlier.after_opening(entrants)
   }
 }
 
 // These are ordinary code, so that they can make the real calls. Only claims use them.
 
-fn Choices.after_sharing(self, request: Request) -> Choices? {
+fn Choices.after_sharing(self, asked: Asked) -> Choices? {
   var after = copy self
-  _ = after.share(request)
+  _ = after.share(Request.asking(asked))
   after
 }
 
-fn Choices.after_opening(self, entrants: Request) -> Choices? {
+fn Choices.after_opening(self, entrants: Asked) -> Choices? {
   var after = copy self
-  _ = after.new_raffle(entrants) catch _ { return none }
+  _ = after.new_raffle(Request.asking(entrants)) catch _ { return none }
   after
 }

@@ -1,8 +1,8 @@
 test "a choice isn't mistaken for another that has its hash" {
   (first, second) = (Request.choice([1, 2]), Request.choice(each([2, 4], [2, 1])))
   packed = second.packed else panic("a choice has packed weights")
-  var choices = Choices { by_hash: Map.of_pairs([(packed.hash, first)]) }
-  expect choices.share(second) == second
+  var choices = Choices { by_hash: Map.of_pairs([(packed.hash, Choice { request: first })]) }
+  expect choices.share(second) == second.asked
 }
 
 test "choices that are nearly alike are each kept, and just once" {
@@ -17,10 +17,7 @@ test "choices that are nearly alike are each kept, and just once" {
 test "a raffle isn't opened on another list that has its hash" {
   (first, second) = (Request.choice([1, 2]), Request.choice(each([2, 4], [2, 1])))
   packed = second.packed else panic("a choice has packed weights")
-  var choices = Choices {
-    by_hash: Map(),
-    raffles: Map.of_pairs([(packed.hash, Raffle.new(first))]),
-  }
-
-  expect choices.new_raffle(second) == Raffle.new(second)
+  known = Choice { request: first, raffle: Frozen.of(Raffle.new(first.asked)) }
+  var choices = Choices { by_hash: Map.of_pairs([(packed.hash, known)]) }
+  expect choices.new_raffle(second) == Raffle.new(second.asked)
 }

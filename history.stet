@@ -4,20 +4,20 @@ import big { Integer }
 import ./digits { Digits }
 import ./note { Note, joined }
 import ./raffle { BadRaffle, Raffle, as_opened }
-import ./request { Outcome, Request }
+import ./request { Asked, Outcome, Request }
 import ./reservoir { Attempt, Headroom, Reservoir }
 
 pub type Entry =
   | fed(Digits)
   | drew(Draw)
-  | opened(Size, Request)  // A raffle's number and its entrants.
+  | opened(Size, Asked)  // A raffle's number and its entrants.
   | noted(Note)
 
 // Every attempt but the last was rejected. If the last was too, the user was asked for more.
-pub data Draw { request: Request, attempts: List<Attempt>, place: Frozen<Place>? = none }
+pub data Draw { asked: Asked, attempts: List<Attempt>, place: Frozen<Place>? = none }
 
-// If a draw is for a place, its request is the raffle's entrants, and its tickets are those of the
-// entrants who were left. Their weights were divided by `factor`.
+// If a draw is for a place, what was asked is the raffle's entrants, and its tickets are those of
+// the entrants who were left. Their weights were divided by `factor`.
 pub data Place { raffle: Size, rank: Size, tickets: Integer, factor: Integer }
 
 // Draws the next place of the raffle that has this number.
@@ -31,16 +31,16 @@ pub fn Draw.of_place(number: Size, edit raffle: Raffle, edit reservoir: Reservoi
   }
 
   attempts = raffle.draw(edit reservoir)
-  Draw { request: raffle.entrants, attempts, place: Frozen.of(place) }
+  Draw { asked: raffle.entrants, attempts, place: Frozen.of(place) }
 }
 
 pub fn Draw.tickets(self) -> read Integer {
-  if @place is some(place) { place.tickets } else { @request.odds.tickets }
+  if @place is some(place) { place.tickets } else { @asked.odds.tickets }
 }
 
 pub fn Draw.outcome(self) -> Outcome? {
   last = try @attempts.last()
-  @request.outcome_of(try last.cut.winner)
+  @asked.outcome_of(try last.cut.winner)
 }
 
 // The claims are written in terms of these definitions.
@@ -63,7 +63,7 @@ pub fn redone(before: Standing, entry: Entry) -> Standing? {
       again = Draw.of_place(place.raffle, edit raffle, edit after.reservoir) catch _ { return none }
       if again.attempts.is_empty() or again != draw { return none }
     } else {
-      attempts = after.reservoir.draw(draw.request.odds)
+      attempts = after.reservoir.draw(draw.asked.odds)
       if attempts.is_empty() or attempts != draw.attempts { return none }
     }
     :opened(number, entrants) => {
@@ -77,7 +77,9 @@ pub fn redone(before: Standing, entry: Entry) -> Standing? {
 }
 
 // Whether it's a draw of this very request, and not a place in a raffle on it.
-pub spec fn Draw.answers(self, request: Request) -> Bool { @request == request and @place is none }
+pub spec fn Draw.answers(self, request: Request) -> Bool {
+  @asked == request.asked and @place is none
+}
 
 pub spec fn results_in(history: [Entry]) -> [Outcome] {
   history.filter_map(entry => if entry is :drew(draw) { draw.outcome() } else { none })

@@ -191,10 +191,10 @@ fn read_digits(base: Str, values: [Str]) -> Digits fails Fault {
 }
 
 fn read_request(words: [Str], limit: Size) -> Request fails Fault {
-  claim every request: Request {
-    if words == wording.question_word_list(request.question)
-        and question_fits(request.question, limit) {
-      succeeds and result == request
+  claim every asked: Asked {
+    if words == wording.question_word_list(asked.question)
+        and question_fits(asked.question, limit) {
+      succeeds and result.asked == asked
     }
   }
 
@@ -318,7 +318,7 @@ spec fn Pool.fits(self, limit: Int) -> Bool {
 spec fn entry_fits(entry: Entry, limit: Int) -> Bool {
   match entry {
     :fed(_) | :noted(_) => true
-    :drew(draw) => draw.place is not none or question_fits(draw.request.question, limit)
+    :drew(draw) => draw.place is not none or question_fits(draw.asked.question, limit)
     :opened(_, entrants) => question_fits(entrants.question, limit)
   }
 }

@@ -13,17 +13,23 @@ pub type Question =
 // A question that has been checked. Copies share their weights, so one is cheap to draw many times.
 pub type Request {
   pub readonly question: Frozen<Question>,
-  internal readonly odds: Frozen<Odds>,
+  internal readonly asked: Asked,
   internal readonly packed: Frozen<PackedWeights>?,  // Only a choice has this.
 }
-  claim makes_sense(@question) and has_odds(@question, @odds)
-  claim if has_int_weights(@question) { @odds.is_in_lowest_terms() }
-  claim @odds.value == odds_of(@question)  // So asking again, as a replay does, makes this request.
+  claim @question == @asked.question
+  claim @packed == packed_weights_of(@question)
   claim if @question is :choice(weights) {
-    @packed is some(kept) and kept.value == PackedWeights.of(weights) and kept.holds(weights)
+    @packed is some(kept) and kept.holds(weights)
   } else {
     @packed is none
   }
+
+// All that a history keeps of a request. It leaves out the packed weights, so that a pool can let
+// go of one copy of them for another.
+pub type Asked { pub readonly question: Frozen<Question>, pub readonly odds: Frozen<Odds> }
+  claim makes_sense(@question) and has_odds(@question, @odds)
+  claim if has_int_weights(@question) { @odds.is_in_lowest_terms() }
+  claim @odds.value == odds_of(@question)  // So asking again, as a replay does, makes this request.
 
 // An option is a position in the list of weights, from 0.
 pub type Outcome = number(Integer) | option(Size) | heads | tails
@@ -90,11 +96,8 @@ pub fn Request.of(question: Question) -> Request fails BadRequest {
   claim if succeeds { result.question.value == question }
 
   odds = odds_of(question)
-  Request {
-    question: Frozen.of(question),
-    odds: Frozen.of(odds),
-    packed: packed_weights_of(question),
-  }
+  asked = Asked { question: Frozen.of(question), odds: Frozen.of(odds) }
+  Request { question: asked.question, asked, packed: packed_weights_of(question) }
 }
 
 fn packed_weights_of(question: Question) -> Frozen<PackedWeights>? {
@@ -126,16 +129,20 @@ fn odds_of(question: Question) -> Odds fails BadRequest {
   }
 }
 
-// For choices, this is a quicker `==`.
-internal fn Request.is_same_choice(self, other: Request) -> Bool {
+// For choices, this is a quicker `==`. If they're equal, this one goes on to share the other's
+// packed weights, so that comparing the two again won't read them.
+internal fn Request.recognize(edit self, other: Request) -> Bool {
   claim result == (@question is :choice(_) and self == other)
+  claim self == old self
 
   proof if @question is :choice(a) and other.question is :choice(b) { packing_is_one_to_one(a, b) }
-  @packed is not none and @packed == other.packed
+  if @packed is none or @packed != other.packed { return false }
+  @packed = other.packed
+  true
 }
 
 // Returns the outcome that holds a block of this request's tickets.
-internal fn Request.outcome_of(self, block: Block) -> Outcome {
+pub fn Asked.outcome_of(self, block: Block) -> Outcome {
   require block.outcome.sign() >= 0
   claim stands_for(result, @question, block.outcome.value())
   claim if @odds.is_block(block) and block.count.value() > 0 { is_possible(result, @question) }
@@ -207,4 +214,9 @@ pub spec fn is_possible(outcome: Outcome, question: Question) -> Bool {
     :flip(heads, out_of) => (outcome is :heads and heads.value() > 0)
       or (outcome is :tails and heads.value() < out_of.value())
   }
+}
+
+// This is ordinary code, so that it can make the real call. Only claims use it.
+internal fn Request.asking(asked: Asked) -> Request {
+  Request { question: asked.question, asked, packed: packed_weights_of(asked.question) }
 }

@@ -79,7 +79,7 @@ pub spec fn heading_words(entry: Entry) -> [List<u8>] {
     :drew(draw) => if draw.place is some(place) {
       ["draw", "place", "{place.rank}", "of", "raffle", "{place.raffle}"]
     } else {
-      ["draw"] + question_word_list(draw.request.question)
+      ["draw"] + question_word_list(draw.asked.question)
     }
     :opened(number, entrants) =>
       ["open", "raffle", "{number}", "on"] + question_word_list(entrants.question)
@@ -141,7 +141,7 @@ proof fn plain_heading_splits(entry: Entry) {
         adding_a_word("draw place {place.rank} of", "raffle")
         adding_a_word("draw place {place.rank} of raffle", "{place.raffle}")
       } else {
-        adding_a_question("draw", draw.request.question)
+        adding_a_question("draw", draw.asked.question)
       }
     }
     :opened(number, entrants) => {
