@@ -9,14 +9,20 @@ import splitmix
 
 pub type PackedWeights { pub readonly hash: u64, words: List<u64> }
 
+const long_mark: u64 = 1 << 63  // This is above every Int.
+
 pub fn PackedWeights.of(weights: [Integer]) -> PackedWeights {
   claim result.holds(weights)
 
   var words = List<u64>(), hash: u64 = 0
-  words.reserve(2 * weights.size)
+  words.reserve(weights.size)
   for weight in weights {
-    words.extend(weight.magnitude.limbs)
-    words.push(u64(weight.magnitude.limbs.size))
+    if weight.to_int() is some(short) and short >= 0 {
+      words.push(u64(short))
+    } else {
+      words.extend(weight.magnitude.limbs)
+      words.push(long_mark + u64(weight.magnitude.limbs.size))
+    }
   }
 
   for word in words { hash = splitmix.mix(hash +% splitmix.increment +% word) }
@@ -27,10 +33,12 @@ pub fn PackedWeights.of(weights: [Integer]) -> PackedWeights {
 
 pub spec fn PackedWeights.holds(self, weights: [Integer]) -> Bool { @words == words_of(weights) }
 
-// Each weight's limbs, and then how many those were.
+// A weight that fits in an Int is one word. Any other is its limbs, and then how many those were.
 spec fn words_of(weights: [Integer]) -> [u64] {
   last = weights.last() else return []
-  words_of(weights[..weights.size - 1]) + last.magnitude.limbs + [u64(last.magnitude.limbs.size)]
+  earlier = words_of(weights[..weights.size - 1])
+  if 0 <= last.value() <= Int.max_value() { return earlier + [u64(last.value())] }
+  earlier + last.magnitude.limbs + [u64(long_mark + last.magnitude.limbs.size)]
 }
 
 pub proof fn packing_is_one_to_one(a: [Integer], b: [Integer]) {
