@@ -1,6 +1,6 @@
-// Reads the figures before each of many draws.
+// Reads the figures before each of many draws, and in pools that have grown in each possible way.
 
-import draws { Figures, Pool }
+import draws { Digits, Figures, Pool, Request }
 import ./support/rolls { rolled }
 import ./support/usage { check_time, cpu_time }
 
@@ -35,7 +35,50 @@ fn check_six_sides() {
   }
 }
 
+type Growth = one_feed | feeds_of_many_bases | results | rejections | raffles | places | notes
+
+fn grown(growth: Growth, size: Size) -> Pool {
+  var pool = Pool.new(headroom: 1)
+  match growth {
+    :one_feed => pool.feed(rolled(size))
+    :feeds_of_many_bases => for extra in 0..size { pool.feed(Digits.of(2 + extra, [1])) }
+    :results => for _ in 0..size { _ = pool.range(1, 1) }
+    :rejections => {
+      pool.feed(Digits.of(3, List.filled(size, 2)))
+      _ = pool.flip(1, 2) catch _ {}
+    }
+    :raffles => for _ in 0..size { _ = pool.open_raffle(Request.range(1, 2)) }
+    :places => {
+      pool.feed(rolled(2 * size))
+      _ = pool.draw_places(pool.open_raffle(Request.range(1, size)), size)
+    }
+    :notes => for _ in 0..size { pool.add_note("A note") }
+  }
+
+  pool
+}
+
+// The pool changes between readings, so that none can be left out.
+fn time_to_read(take pool: Pool) -> Duration {
+  start = cpu_time()
+  for _ in 0..2000 {
+    pool.feed(Digits.of(2, [1]))
+    if pool.figures().bits_left < 1.0 { panic("the figures are out of date") }
+  }
+
+  cpu_time() - start
+}
+
+fn check_each_growth() {
+  for growth in Growth.all {
+    (small, large) = (time_to_read(grown(growth, 10)), time_to_read(grown(growth, 100_000)))
+    Console.print("{growth}: {small} if there are few, and {large} if there are many")
+    if large > small * 5 + 50ms { panic("the figures take longer in a large pool") }
+  }
+}
+
 fn main() {
+  check_each_growth()
   check_twenty_sides()
   check_six_sides()
 }

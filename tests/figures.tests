@@ -66,3 +66,14 @@ test "a thousand dice give about as many twenty-sided rolls as they could" {
   // They hold 598.1 rolls' worth of bits.
   expect pool.results().size >= 597
 }
+
+test "the bits left keep no trace of the digits that have been used" {
+  var pool = Pool.new()
+  bases = List.filled_by(3000, at => Int.max_value() / (at + 1))
+  for base in bases { pool.feed(Digits.of(base, [0])) }
+  pool.feed(Digits.of(3, [0]))
+  for base in bases { _ = pool.range(1, base) }
+  expect pool.figures().bits_left == F64(3).log2()
+  _ = pool.range(1, 3)
+  expect pool.figures().bits_left == 0.0
+}
