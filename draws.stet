@@ -17,7 +17,7 @@ import big { Integer }
 import system
 import ./choices { Choices, choices_in }
 import ./digits
-import ./figures
+import ./figures { Tally, tally_of }
 import ./history { Draw, Entry, notes_in, results_in, standing_after }
 import ./lines {
   plainly_spaced, with_plain_spaces, without_blanks, words_in, words_of, words_read_from,
@@ -53,12 +53,14 @@ pub unique type Pool {
   raffles: List<Raffle>,
   history: List<Entry>,
   choices: Choices,
+  tally: Tally,
 }
   // The history is complete and true: doing it all again would lead to this reservoir and raffles.
   claim standing_after(@history, @reservoir.headroom) is some(standing)
     and standing.reservoir == @reservoir
     and standing.raffles == @raffles
   claim identical(choices_in(@history), some(@choices))
+  claim identical(tally_of(@history), some(@tally)) and figures.counts(@tally.so_far, @history)
 
   // Whatever is asked or fed, a raffle keeps its entrants and the places that have been drawn.
   claim every method { @keeps_places_of(old self) }
@@ -99,7 +101,13 @@ pub fn Pool.new(headroom: Headroom = default_headroom) -> Pool {
   claim result.history.is_empty() and result.reservoir.whole_size() == 1
   claim result.reservoir.headroom == headroom
 
-  Pool { reservoir: Reservoir.new(headroom), raffles: [], history: [], choices: Choices.new() }
+  Pool {
+    reservoir: Reservoir.new(headroom),
+    raffles: [],
+    history: [],
+    choices: Choices.new(),
+    tally: Tally.new(),
+  }
 }
 
 // Adds digits, which wait behind those that were fed before.
@@ -109,6 +117,7 @@ pub fn Pool.feed(edit self, take digits: Digits) {
   claim results_in(@history) == results_in(old @history)
 
   @reservoir.feed(digits)
+  @tally.add_feed(digits)
   @history.push(:fed(digits))
 }
 
@@ -130,6 +139,7 @@ pub fn Pool.draw(edit self, request: Request) -> Outcome fails NeedMore {
   outcome = draw.outcome()
   if not draw.attempts.is_empty() {
     draw.asked = @choices.share(request)
+    @tally.add_draw(draw)
     @history.push(:drew(draw))
   }
 
@@ -292,12 +302,12 @@ pub fn Pool.results(self) -> List<Outcome> {
   @history.filter_map(entry => if entry is :drew(draw) { draw.outcome() } else { none })
 }
 
-// Accounts for every bit so far. Its time grows with the pool's history.
+// Accounts for every bit so far.
 pub fn Pool.figures(self) -> Figures {
   claim figures.counts(result, @history)
   claim result.digits_waiting == @reservoir.digits.size - @reservoir.used
 
-  figures.tally(@history, @reservoir)
+  @tally.figures(@reservoir)
 }
 
 // Returns all the working so far, for someone to check by hand. It shows the leftover and the

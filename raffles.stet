@@ -68,7 +68,11 @@ fn Pool.draw_place(edit self, number: Int) fails BadRaffle | NeedMore {
   at = @raffle_index(number)
   draw = Draw.of_place(at + 1, edit @raffles[at], edit @reservoir)
   has_winner = draw.outcome() is not none
-  if not draw.attempts.is_empty() { @history.push(:drew(draw)) }
+  if not draw.attempts.is_empty() {
+    @tally.add_draw(draw)
+    @history.push(:drew(draw))
+  }
+
   if not has_winner { fail @need_for(@raffles[at].odds()) }
 }
 

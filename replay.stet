@@ -296,6 +296,7 @@ internal spec fn Pool.is_like(self, other: Pool) -> Bool {
     and @reservoir == other.reservoir
     and @raffles == other.raffles
     and identical(@choices, other.choices)
+    and identical(@tally, other.tally)
     and results_in(@history) == results_in(other.history)
 }
 
