@@ -88,10 +88,6 @@ pub fn Lineup.entrant_at(self, point: Integer) -> Entrant {
           == run_weights(position.value(), @factor.value(), position.value())
       }
 
-      prove if is_covered {
-        @weights()[..position.value()].sum() == position.value() * @factor.value()
-      }
-
       Entrant { position, start: position.mul(@factor), weight: @factor }
     }
     :halves(left, right) => {

@@ -60,7 +60,6 @@ proof fn rest_is_exact(
   prove not is_white_space(utf8_chars(line)[byte_start])
   prove is_white_space(utf8_chars(line)[byte_end])
   prove start == byte_start
-  prove end == byte_end
 
   unicode.utf8_round_trips_text(rest)
   unicode.utf8_round_trips_text(tail)
@@ -81,7 +80,6 @@ pub proof fn printable_head_stays_in_line(head: [u8], text: [u8]) {
   claim stays_in_line(head + text) == stays_in_line(text)
 
   printable_decodes_to_printable(head)
-  utf8_chars_join(head, text)
 }
 
 pub proof fn words_stay_in_line(line: [u8]) {

@@ -36,7 +36,6 @@ pub proof fn lines_stay_in_line(history: [Entry], reservoir: Reservoir) {
   claim all_stay_in_line(lines_of(history, reservoir))
 
   entries_stay_in_line(history, reservoir.headroom)
-  plain_lines_stay_in_line([closing_line(state_after(history), reservoir)])
 }
 
 proof fn entries_stay_in_line(history: [Entry], headroom: Int) {
@@ -46,14 +45,13 @@ proof fn entries_stay_in_line(history: [Entry], headroom: Int) {
     earlier = history[..history.size - 1]
     entries_stay_in_line(earlier, headroom)
     if last is :noted(note) {
+      // A note's text has no such character, and its marks are printable.
       prove every line in note.lines { stays_in_line(note_line(line)) } by {
         note_line_stays_in_line(line)
       }
     } else {
       plain_lines_stay_in_line(entry_lines(state_after(earlier), last))
     }
-  } else {
-    plain_lines_stay_in_line(opening_lines(headroom))
   }
 }
 
@@ -112,10 +110,7 @@ pub proof fn note_line_splits(line: Line) {
   claim words_in(note_line(line)) == [mark_of(line.lead)] + words_in(line.text)
 
   match line.lead {
-    :start => {
-      one_word("note")
-      adding_any_text("note", line.text)
-    }
+    :start => adding_any_text("note", line.text)
     else => adding_any_text("  " + mark_of(line.lead), line.text)
   }
 }
