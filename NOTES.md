@@ -1,7 +1,9 @@
 # Notes
 
 ## Open questions
-None.
+- Two requests that were each prepared from the same long list are still slow if they take turns in
+  one pool. Only trusting a hash of the weights would mend that, and the proof that a transcript
+  gives the weights that were asked for would be lost. I've kept the proof. Is that right?
 
 ## Rules that must always hold
 1. With fair digits, each outcome has exactly the odds that I asked for.
@@ -55,9 +57,9 @@ None.
 - A transcript gives a raffle's entrants, and how its tickets are dealt, where it was opened. A
   place's lines list neither the entrants nor the earlier winners.
 - A note may have several lines. Each after the first is written behind a mark, so that it can't
-  pass for working: `|` after an LF, `crlf|` after a CR LF, and `cr|` after a CR alone. After U+2028,
-  U+2029 or any other control character but tab, it's "u+", four lowercase hex digits and "|". A
-  replay accepts no other marks, so not `u+000a|` or `u+001B|`.
+  pass for working: `|` after an LF, `crlf|` after a CR LF, and `cr|` after a CR alone. After
+  U+2028, U+2029 or any other control character but tab, it's "u+", four lowercase hex digits and
+  "|". A replay accepts no other marks, so not `u+000a|` or `u+001B|`.
 - Only "" is an empty note. One that's all white space is kept like any other.
 - A replay takes a note's text as it stands, after "note" or the mark and one space of any kind. So
   if a transcript's spaces were changed on the way, its notes have the changed ones. "note" with no

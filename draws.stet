@@ -4,12 +4,12 @@
 // draw doesn't use is carried into the next. Given fair digits, each draw has exactly its requested
 // odds and is independent of the earlier ones.
 
+pub module
+
 // A caller's release proves a `pub` function's `proved require` again, with all that it rests on,
 // so such a function has to be `internal`. That release also can't prove one in code that only a
 // claim reaches. So what `redone` or `odds_of` calls has `claim if` in its place, or a plain
 // `require` if it builds a value that has claims. test/release-each-call.sh and slow/ check both.
-
-pub module
 
 part raffles, replay, proofs/replay
 

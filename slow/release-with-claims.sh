@@ -1,6 +1,6 @@
 #!/bin/sh
-# Releases programs whose own claims rely on the package's, so that each proves those again. It takes
-# a few minutes. Run it from the package's top, after changing a claim.
+# Releases programs whose own claims rely on the package's, so that each proves those again. It
+# takes a few minutes. Run it from the package's top, after changing a claim.
 set -eu
 . test/support/caller.sh
 

@@ -21,10 +21,9 @@ fn check_twenty_sides() {
   (results, figures) = read_and_draw(20_000, 20)
   if results[..3] + results[59_999..] != [8, 1, 11, 4] { panic("the wrong numbers were drawn") }
   if figures.digits_waiting != 19_675 or figures.rejections != 0 { panic("the counts are wrong") }
-  if "{figures}"
-      != "310195.500 bits fed = 259315.686 delivered + 0.017 lost + 50879.797 left, 100.00% efficient" {
-    panic("the bits are wrong")
-  }
+  expected =
+    "310195.500 bits fed = 259315.686 delivered + 0.017 lost + 50879.797 left, 100.00% efficient"
+  if "{figures}" != expected { panic("the bits are wrong") }
 }
 
 fn check_six_sides() {
