@@ -148,6 +148,7 @@ pub fn Pool.draw(edit self, request: Request) -> Outcome fails NeedMore {
 
 fn Pool.need_for(self, odds: Odds) -> NeedMore {
   proved require @reservoir.whole_size() < odds.tickets.value()
+  claim result.size.value() == @reservoir.whole_size() and result.needed == odds.tickets
 
   NeedMore { size: @reservoir.topped_up(odds).0.size, needed: odds.tickets }
 }

@@ -82,6 +82,10 @@ pub fn Raffle.draw(edit self, edit reservoir: Reservoir) -> List<Attempt> fails 
     @is_after_drawing(old self, result, old reservoir, reservoir)
   }
 
+  claim if succeeds and winner_of(result) is some(block) {
+    @winners == old @winners + [@entrants.outcome_of(block)]
+  }
+
   attempts = reservoir.draw(@odds())
   if attempts.last()?.cut.winner is some(block) {
     spec position = block.outcome.value()

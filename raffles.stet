@@ -68,6 +68,12 @@ fn Pool.draw_place(edit self, number: Int) fails BadRaffle | NeedMore {
   at = @raffle_index(number)
   draw = Draw.of_place(at + 1, edit @raffles[at], edit @reservoir)
   has_winner = draw.outcome() is not none
+
+  // These steps keep the search short, which matters since a caller's release may repeat it.
+  prove @raffles[at].winners
+    == (old @raffles)[at].winners + if draw.outcome() is some(winner) { [winner] } else { [] }
+  prove results_in(@history + [:drew(draw)]) == results_in(@history) + @raffles[at].winners[drawn..]
+
   if not draw.attempts.is_empty() {
     @tally.add_draw(draw)
     @history.push(:drew(draw))

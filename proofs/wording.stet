@@ -65,7 +65,15 @@ pub proof fn note_line_stays_in_line(line: Line) {
   claim stays_in_line(note_line(line)) and all_stay_in_line(words_in(note_line(line)))
 
   indent: [u8] = if line.lead is :start { "" } else { "  " }
-  printable_head_stays_in_line(indent + mark_of(line.lead) + " ", line.text)
+  head = indent + mark_of(line.lead) + " "
+  printable_head_stays_in_line(head, line.text)
+
+  // A caller's release doesn't find by itself that the line is valid UTF-8.
+  prove is_utf8(note_line(line)) by {
+    utf8_ascii(head)
+    utf8_join(head, line.text)
+  }
+
   words_stay_in_line(note_line(line))
 }
 
@@ -130,11 +138,7 @@ proof fn plain_heading_splits(entry: Entry) {
     :drew(draw) => {
       one_word("draw")
       if draw.place is some(place) {
-        adding_a_word("draw", "place")
-        adding_a_word("draw place", "{place.rank}")
-        adding_a_word("draw place {place.rank}", "of")
-        adding_a_word("draw place {place.rank} of", "raffle")
-        adding_a_word("draw place {place.rank} of raffle", "{place.raffle}")
+        place_heading_splits(place.rank, place.raffle)
       } else {
         adding_a_question("draw", draw.asked.question)
       }
@@ -148,6 +152,18 @@ proof fn plain_heading_splits(entry: Entry) {
     }
     :noted(_) => {}
   }
+}
+
+proof fn place_heading_splits(rank: Int, raffle: Int) {
+  claim "draw place {rank} of raffle {raffle}".word_list()
+    == ["draw", "place", "{rank}", "of", "raffle", "{raffle}"]
+
+  one_word("draw")
+  adding_a_word("draw", "place")
+  adding_a_word("draw place", "{rank}")
+  adding_a_word("draw place {rank}", "of")
+  adding_a_word("draw place {rank} of", "raffle")
+  adding_a_word("draw place {rank} of raffle", "{raffle}")
 }
 
 proof fn adding_a_question(line: [u8], question: Question) {
