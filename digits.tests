@@ -91,6 +91,12 @@ test "a refusal says what's wrong" {
   expect "{BadDigits.repeated_symbol('H')}" == "the alphabet has 'H' twice"
   expect "{BadDigits.space_or_control('\u{a0}')}"
     == "the alphabet has white space or a control character, U+00A0"
+  expect Digits.spelled("H\u{2800}T", "HT") fails problem
+    and "{problem}" == "the alphabet has a character that's invisible, or is part of another symbol"
+  expect Digits.of(1, [0]) fails problem
+    and "{problem}" == "a base has to be at least 2, and this one is 1"
+  expect Digits.parse(37, "0") fails problem
+    and "{problem}" == "base 37 is over 36, so its text needs an alphabet"
 }
 
 test "a coin's alphabet with a blank character isn't read as base 3" {

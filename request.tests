@@ -32,3 +32,10 @@ test "a flip's chance is from 0 to 1" {
   expect Request.flip(each(-1, 3), 2) fails :not_a_chance
   expect Request.flip(each(0, -1), each(0, -2)) fails :not_a_chance
 }
+
+test "a refusal says what's wrong" {
+  expect Request.choice([0, 0]) fails problem
+    and "{problem}" == "a choice needs an option whose weight is above 0"
+  expect Request.flip(3, 2) fails problem
+    and "{problem}" == "a chance has to be from 0 to 1, with a denominator above 0"
+}

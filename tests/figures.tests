@@ -34,6 +34,19 @@ test "a rejection and a result are each charged what they cost" {
     == "9.966 bits fed = 0.807 delivered + 1.837 lost + 7.322 left, 30.54% efficient"
 }
 
+test "a long shot needs a large pool, and spends hardly any of it" {
+  var pool = Pool.new()
+  pool.feed(Digits.dice(6, [3, 1, 4, 6, 2, 5, 3, 1, 4, 6, 2, 5, 3, 1, 4]))
+  expect pool.flip(1, 1_000_000_000_000) fails draws.NeedMore(need)
+    and "{need.size} of {need.needed}" == "470184984576 of 1000000000000"
+    and need.digits(6) == 1
+
+  pool.feed(Digits.dice(6, [6]))
+  expect not pool.flip(1, 1_000_000_000_000)
+  expect "{pool.figures()}"
+    == "41.359 bits fed = 0.000 delivered + 0.496 lost + 40.863 left, 0.00% efficient"
+}
+
 test "a range that's too large for a float is still accounted for" {
   var pool = Pool.new()
   pool.feed(Digits.bytes(List.filled(251, u8(7))))

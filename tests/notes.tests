@@ -45,6 +45,7 @@ test "an empty note is refused, and a note needs no digits" {
   var pool = Pool.new()
   expect pool.notes().is_empty()
   expect pool.add_note("") fails BadNote.empty
+  expect "{BadNote.empty}" == "a note can't be empty"
   expect pool.transcript() == Pool.new().transcript()
   pool.add_note("Nothing is drawn yet.")
   expect pool.notes() == ["Nothing is drawn yet."]
@@ -199,6 +200,24 @@ fn after_note(text: Str) -> Pool {
   expect pool.range(1, 20) == 8
   pool.add_note(text)
   pool
+}
+
+test "a pool's whole transcript can be a note in it" {
+  var pool = Pool.new()
+  pool.feed(Digits.dice(6, [3, 1, 4, 6]))
+  _ = pool.range(1, 20)
+  note = pool.transcript()
+  pool.add_note(note)
+  _ = pool.range(1, 8)
+  again = draws.replay(pool.transcript())
+  expect shown(again.results()) == "8, 1" and again.notes() == [note]
+  expect again.transcript() == pool.transcript()
+}
+
+test "a note's line can't be wrapped, and one that's cut down to its mark is a space" {
+  text = after_note("Door prize").transcript()
+  expect refusal(text.replace("Door prize", "Door\nprize")) == "line 21: this can't be read"
+  expect draws.replay(text.replace("note Door prize", "note")).notes() == [" "]
 }
 
 test "a false result in a note is marked, whatever comes before it" {

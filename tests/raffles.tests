@@ -94,6 +94,7 @@ test "places are drawn among those who are left, and then stand" {
   opened = pool.transcript()
   expect pool.draw_places(raffle, each(5, Int.max_value())) fails BadRaffle.too_few_entrants
   expect pool.draw_places(raffle, -1) fails BadRaffle.negative_count
+  expect "{BadRaffle.negative_count}" == "the number of places can't be negative"
   expect pool.draw_places(2, each(0, 1)) fails BadRaffle.unknown_raffle(2)
   expect pool.draw_places(raffle, 0) == []
   expect pool.transcript() == opened
@@ -147,6 +148,26 @@ test "a rejected place keeps its remainder, and each place is one result" {
   expect_replays(pool)
 }
 
+test "the same rolls give other winners with another headroom, or if they're fed later" {
+  rolls = [3, 1, 4, 6, 2, 5, 5, 1, 2, 6, 4, 3]
+  (headroom, fed_first, winners, waiting) = each(
+    (draws.default_headroom, 12, "4, 6, 7", 0),
+    (1, 12, "5, 2, 9", 7),
+    (draws.default_headroom, 2, "5, 2, 10", 7),
+  )
+
+  var pool = Pool.new(headroom)
+  pool.feed(Digits.dice(6, rolls[..fed_first]))
+  raffle = open_on_range(edit pool, 1, 10)
+  if fed_first < rolls.size {
+    expect shortfall(edit pool, raffle, 3) == "3 of 9"
+    pool.feed(Digits.dice(6, rolls[fed_first..]))
+  }
+
+  expect shown(pool.draw_places(raffle, 3)) == winners
+  expect pool.figures().digits_waiting == waiting
+}
+
 test "the next place wants what its choice would, until no place is left" {
   var pool = rolled(1)
   raffle = open_on_list(edit pool, [4, 0, 1, 6])
@@ -180,6 +201,15 @@ test "a lottery is drawn across several feeds" {
   pool = lottery()
   expect pool.transcript().contains("\nend with 6 results, value 17, size 23 and")
   expect_replays(pool)
+}
+
+test "a lottery is drawn from a hash's hex text" {
+  var pool = Pool.new()
+  pool.feed(Digits.parse(16, "e3b0c44298fc1c149afbf4c8996fb92427ae41e4649b934ca495991b7852b855"))
+  raffle = open_on_range(edit pool, 1, 49)
+  expect shown(pool.draw_places(raffle, 6)) == "44, 28, 45, 30, 9, 41"
+  expect pool.transcript()
+    .ends_with("\nend with 6 results, value 121108, size 7156840 and 50 digits waiting\n")
 }
 
 test "a replay refuses a changed winner, a changed range or a place out of turn" {

@@ -41,6 +41,16 @@ test "spacing and line endings may change on the way" {
   expect draws.replay(mailed).transcript() == worked
 }
 
+test "a byte order mark may come before a transcript, but a second copy can't come after" {
+  var pool = Pool.new()
+  pool.feed(Digits.dice(6, [3, 1, 4, 6]))
+  _ = pool.range(1, 20)
+  text = pool.transcript()
+  again = draws.replay("\u{feff}{text}")
+  expect "{again.results()}" == "[8]" and again.transcript() == text
+  expect refusal(text.repeat(2)) == "line 21: the transcript has already ended"
+}
+
 test "a change to any number in the working is noticed" {
   // The headroom, a weight or the waiting digit may change and leave another true transcript.
   for at, byte in worked.bytes {

@@ -138,6 +138,12 @@ test "an outcome with one ticket names just that one" {
   expect pool.transcript().contains("1 = 0 * 2 + 1, so ticket 0, and heads holds ticket 0\n")
 }
 
+test "a feed's line shows that text is read one character to a digit" {
+  var pool = Pool.new()
+  pool.feed(Digits.parse(20, "12 7 19"))
+  expect pool.transcript().contains("\nfeed base 20 digits 1 2 7 1 9\n")
+}
+
 // Works out text such as "value 7 - 2 * 3", and ignores its words.
 fn evaluate(text: Str) -> Integer {
   if text.cut('/') is (dividend, some(divisor)) {
