@@ -26,7 +26,7 @@ import ./note { Note, continues }
 import ./odds { Odds }
 import ./page { Page }
 import ./raffle { Raffle }
-import ./request { Asked, is_possible, position_of }
+import ./request { RecordedRequest, is_possible, position_of }
 import ./reservoir { Reservoir }
 import ./transcript
 import ./wording
@@ -133,17 +133,17 @@ pub fn Pool.draw(edit self, request: Request) -> Outcome fails NeedMore {
 
   // It never gives a result that had no chance, or asks for digits that it could do without.
   claim if succeeds { is_possible(result, request.question) }
-  claim if fails { @reservoir.whole_size() < request.asked.odds.tickets.value() }
+  claim if fails { @reservoir.whole_size() < request.odds.tickets.value() }
 
-  var draw = Draw { asked: request.asked, attempts: @reservoir.draw(request.asked.odds) }
+  var draw = Draw { request: request.recorded(), attempts: @reservoir.draw(request.odds) }
   outcome = draw.outcome()
   if not draw.attempts.is_empty() {
-    draw.asked = @choices.share(request)
+    draw.request = @choices.share(request)
     @tally.add_draw(draw)
     @history.push(:drew(draw))
   }
 
-  outcome else fail @need_for(request.asked.odds)
+  outcome else fail @need_for(request.odds)
 }
 
 fn Pool.need_for(self, odds: Odds) -> NeedMore {
@@ -246,9 +246,9 @@ pub fn Pool.draw_series(edit self, requests: [Request], edit results: List<Outco
 // Returns how many more digits of this base would give a request its full headroom. Feeding them
 // first isn't required, but loses fewer bits than waiting to be asked.
 pub fn Pool.digits_wanted(self, request: Request, base: Base) -> Int {
-  claim @is_fewest_wanted(result, base, request.asked.odds)
+  claim @is_fewest_wanted(result, base, request.odds)
 
-  @digits_wanted_at(request.asked.odds, base)
+  @digits_wanted_at(request.odds, base)
 }
 
 fn Pool.digits_wanted_at(self, odds: Odds, base: Base) -> Int {
@@ -335,7 +335,7 @@ spec fn Pool.has_drawn(self, before: Pool, request: Request, position: Int) -> B
 // Either the request was too large to attempt, and nothing changed, or each attempt was rejected.
 spec fn Pool.ran_short(self, before: Pool, request: Request, need: NeedMore) -> Bool {
   @lacks(request, need)
-    and if before.reservoir.whole_size() < request.asked.odds.tickets.value() {
+    and if before.reservoir.whole_size() < request.odds.tickets.value() {
       identical(self, before)
     } else {
       @new_draw(before, request) is some(draw) and reservoir.winner_of(draw.attempts) is none
@@ -343,7 +343,7 @@ spec fn Pool.ran_short(self, before: Pool, request: Request, need: NeedMore) -> 
 }
 
 spec fn Pool.lacks(self, request: Request, need: NeedMore) -> Bool {
-  need.size.value() == @reservoir.whole_size() and need.needed == request.asked.odds.tickets
+  need.size.value() == @reservoir.whole_size() and need.needed == request.odds.tickets
 }
 
 // If all that has happened since `before` is one recorded draw of this request, this is that draw.
@@ -351,8 +351,8 @@ spec fn Pool.new_draw(self, before: Pool, request: Request) -> Draw? {
   :drew(draw) = try @history.last() else return none
   is_only_change = @history[..@history.size - 1] == before.history
     and draw.answers(request)
-    and reservoir.is_draw(draw.attempts, before.reservoir, @reservoir, request.asked.odds)
-    and reservoir.takes_just_enough(draw.attempts, before.reservoir, @reservoir, request.asked.odds)
+    and reservoir.is_draw(draw.attempts, before.reservoir, @reservoir, request.odds)
+    and reservoir.takes_just_enough(draw.attempts, before.reservoir, @reservoir, request.odds)
   if is_only_change { draw } else { none }
 }
 

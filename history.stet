@@ -4,17 +4,17 @@ import big { Integer }
 import ./digits { Digits }
 import ./note { Note, joined }
 import ./raffle { BadRaffle, Raffle, as_opened }
-import ./request { Asked, Outcome, Request }
+import ./request { RecordedRequest, Outcome, Request }
 import ./reservoir { Attempt, Headroom, Reservoir }
 
 pub type Entry =
   | fed(Digits)
   | drew(Draw)
-  | opened(Size, Asked)  // A raffle's number and its entrants.
+  | opened(Size, RecordedRequest)  // A raffle's number and its entrants.
   | noted(Note)
 
 // Every attempt but the last was rejected. If the last was too, the user was asked for more.
-pub data Draw { asked: Asked, attempts: List<Attempt>, place: Frozen<Place>? = none }
+pub data Draw { request: RecordedRequest, attempts: List<Attempt>, place: Frozen<Place>? = none }
 
 // If a draw is for a place, what was asked is the raffle's entrants, and its tickets are those of
 // the entrants who were left. Their weights were divided by `factor`.
@@ -31,16 +31,16 @@ pub fn Draw.of_place(number: Size, edit raffle: Raffle, edit reservoir: Reservoi
   }
 
   attempts = raffle.draw(edit reservoir)
-  Draw { asked: raffle.entrants, attempts, place: Frozen.of(place) }
+  Draw { request: raffle.entrants, attempts, place: Frozen.of(place) }
 }
 
 pub fn Draw.tickets(self) -> read Integer {
-  if @place is some(place) { place.tickets } else { @asked.odds.tickets }
+  if @place is some(place) { place.tickets } else { @request.odds.tickets }
 }
 
 pub fn Draw.outcome(self) -> Outcome? {
   last = try @attempts.last()
-  @asked.outcome_of(try last.cut.winner)
+  @request.outcome_of(try last.cut.winner)
 }
 
 // The claims are written in terms of these definitions.
@@ -63,7 +63,7 @@ pub fn redone(before: Standing, entry: Entry) -> Standing? {
       again = Draw.of_place(place.raffle, edit raffle, edit after.reservoir) catch _ { return none }
       if again.attempts.is_empty() or again != draw { return none }
     } else {
-      attempts = after.reservoir.draw(draw.asked.odds)
+      attempts = after.reservoir.draw(draw.request.odds)
       if attempts.is_empty() or attempts != draw.attempts { return none }
     }
     :opened(number, entrants) => {
@@ -78,7 +78,7 @@ pub fn redone(before: Standing, entry: Entry) -> Standing? {
 
 // Whether it's a draw of this very request, and not a place in a raffle on it.
 pub spec fn Draw.answers(self, request: Request) -> Bool {
-  @asked == request.asked and @place is none
+  @request == request.recorded() and @place is none
 }
 
 pub spec fn results_in(history: [Entry]) -> [Outcome] {

@@ -3,11 +3,11 @@
 import big { Integer }
 import ./lineup { Lineup }
 import ./odds { Odds }
-import ./request { Asked, Outcome, Question, has_int_weights, is_possible, position_of }
+import ./request { RecordedRequest, Outcome, Question, has_int_weights, is_possible, position_of }
 import ./reservoir { Attempt, Reservoir, is_draw, takes_just_enough, winner_of }
 
 pub type Raffle {
-  pub readonly entrants: Asked,
+  pub readonly entrants: RecordedRequest,
   pub readonly winners: List<Outcome>,
   pub readonly left: Frozen<Lineup>,
   places: Integer,  // There's one for each entrant whose weight is above 0.
@@ -35,7 +35,7 @@ BadRaffle is Shown {
   }
 }
 
-pub fn Raffle.new(entrants: Asked) -> Raffle fails BadRaffle {
+pub fn Raffle.new(entrants: RecordedRequest) -> Raffle fails BadRaffle {
   claim fails == (entrants.question is :flip(_, _))
   claim if succeeds { result.entrants == entrants and result.winners.is_empty() }
 
@@ -152,6 +152,6 @@ pub spec fn Raffle.next_odds(self) -> Odds? {
 }
 
 // This is ordinary code, so that it can make the real call. Only claims use it.
-pub fn as_opened(entrants: Asked) -> Raffle? {
+pub fn as_opened(entrants: RecordedRequest) -> Raffle? {
   Raffle.new(entrants) catch _ { none }
 }

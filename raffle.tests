@@ -10,9 +10,9 @@ fn holding(headroom: Headroom, bytes: [u8]) -> Reservoir {
 
 // Draws each place both ways, until the places or the digits run out.
 fn compare(entrants: Request, take weights: List<Int>, start: Reservoir) {
-  var raffle = Raffle.new(entrants.asked), reservoir = copy start, plain = copy start
+  var raffle = Raffle.new(entrants.recorded()), reservoir = copy start, plain = copy start
   while weights.any(weight => weight > 0) {
-    odds = Request.choice(weights).asked.odds
+    odds = Request.choice(weights).odds
     expect raffle.odds().tickets == odds.tickets
     attempts = plain.draw(odds)
     expect raffle.draw(edit reservoir) == attempts and reservoir == plain
@@ -44,12 +44,12 @@ test "a range's numbers each have weight 1" (count: Count, headroom: Headroom, b
 }
 
 test "there's a place for each entrant whose weight is above 0" {
-  raffle = Raffle.new(each(Request.choice([2, 0, 9, 1, 0]), Request.range(-1, 1)).asked)
+  raffle = Raffle.new(each(Request.choice([2, 0, 9, 1, 0]), Request.range(-1, 1)).recorded())
   expect raffle.check_count(each(0..=3)) succeeds
   expect raffle.check_count(4) fails :too_few_entrants
   expect raffle.check_count(-1) fails :negative_count
 }
 
 test "a flip has no entrants" {
-  expect Raffle.new(Request.flip(1, 2).asked) fails :flip_has_no_entrants
+  expect Raffle.new(Request.flip(1, 2).recorded()) fails :flip_has_no_entrants
 }

@@ -9,8 +9,8 @@ pub fn Pool.open_raffle(edit self, entrants: Request) -> Size fails BadRaffle {
   claim if fails { identical(self, old self) }
   claim if succeeds {
     result == (old @raffles).size + 1
-      and @raffles == old @raffles + [Raffle.new(entrants.asked)]
-      and @history == old @history + [:opened(result, entrants.asked)]
+      and @raffles == old @raffles + [Raffle.new(entrants.recorded())]
+      and @history == old @history + [:opened(result, entrants.recorded())]
       and @reservoir == old @reservoir
   }
 

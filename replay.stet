@@ -191,10 +191,10 @@ fn read_digits(base: Str, values: [Str]) -> Digits fails Fault {
 }
 
 fn read_request(words: [Str], limit: Size) -> Request fails Fault {
-  claim every asked: Asked {
-    if words == wording.question_word_list(asked.question)
-        and question_fits(asked.question, limit) {
-      succeeds and result.asked == asked
+  claim every recorded: RecordedRequest {
+    if words == wording.question_word_list(recorded.question)
+        and question_fits(recorded.question, limit) {
+      succeeds and result.recorded() == recorded
     }
   }
 
@@ -319,7 +319,7 @@ spec fn Pool.fits(self, limit: Int) -> Bool {
 spec fn entry_fits(entry: Entry, limit: Int) -> Bool {
   match entry {
     :fed(_) | :noted(_) => true
-    :drew(draw) => draw.place is not none or question_fits(draw.asked.question, limit)
+    :drew(draw) => draw.place is not none or question_fits(draw.request.question, limit)
     :opened(_, entrants) => question_fits(entrants.question, limit)
   }
 }

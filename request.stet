@@ -1,10 +1,13 @@
 // What a user may ask for, what its odds are, and what the answer means.
+//
+// A user's `Question` is only numbers, which may make no sense. A `Request` is one that has been
+// checked, and made ready to draw. A `RecordedRequest` is the part of that which a history keeps.
 
 import big { Integer }
 import ./odds { Block, Odds, are_ints, total }
 import ./packed { PackedWeights, packing_is_one_to_one }
 
-// A request as the user made it.
+// What a user asks for, before it has been checked.
 pub type Question =
   | range(Integer, Integer)  // The lowest and the highest number.
   | choice(List<Integer>)    // Each option's weight.
@@ -13,10 +16,11 @@ pub type Question =
 // A question that has been checked. Copies share their weights, so one is cheap to draw many times.
 pub type Request {
   pub readonly question: Frozen<Question>,
-  internal readonly asked: Asked,
+  internal readonly odds: Frozen<Odds>,
   internal readonly packed: Frozen<PackedWeights>?,  // Only a choice has this.
 }
-  claim @question == @asked.question
+  claim is_checked(@question, @odds)
+  claim @odds.value == odds_of(@question)
   claim @packed == packed_weights_of(@question)
   claim if @question is :choice(weights) {
     @packed is some(kept) and kept.holds(weights)
@@ -24,11 +28,12 @@ pub type Request {
     @packed is none
   }
 
-// All that a history keeps of a request. It leaves out the packed weights, so that a pool can let
-// go of one copy of them for another.
-pub type Asked { pub readonly question: Frozen<Question>, pub readonly odds: Frozen<Odds> }
-  claim makes_sense(@question) and has_odds(@question, @odds)
-  claim if has_int_weights(@question) { @odds.is_in_lowest_terms() }
+// It leaves out the packed weights, so that a pool can let go of one copy of them for another.
+pub type RecordedRequest {
+  pub readonly question: Frozen<Question>,
+  pub readonly odds: Frozen<Odds>,
+}
+  claim is_checked(@question, @odds)
   claim @odds.value == odds_of(@question)  // So asking again, as a replay does, makes this request.
 
 // An option is a position in the list of weights, from 0.
@@ -95,9 +100,12 @@ pub fn Request.of(question: Question) -> Request fails BadRequest {
   claim succeeds == makes_sense(question)
   claim if succeeds { result.question.value == question }
 
-  odds = odds_of(question)
-  asked = Asked { question: Frozen.of(question), odds: Frozen.of(odds) }
-  Request { question: asked.question, asked, packed: packed_weights_of(question) }
+  odds = Frozen.of(odds_of(question))
+  Request { question: Frozen.of(question), odds, packed: packed_weights_of(question) }
+}
+
+internal fn Request.recorded(self) -> RecordedRequest {
+  RecordedRequest { question: @question, odds: @odds }
 }
 
 fn packed_weights_of(question: Question) -> Frozen<PackedWeights>? {
@@ -142,7 +150,7 @@ internal fn Request.recognize(edit self, other: Request) -> Bool {
 }
 
 // Returns the outcome that holds a block of this request's tickets.
-pub fn Asked.outcome_of(self, block: Block) -> Outcome {
+pub fn RecordedRequest.outcome_of(self, block: Block) -> Outcome {
   require block.outcome.sign() >= 0
   claim stands_for(result, @question, block.outcome.value())
   claim if @odds.is_block(block) and block.count.value() > 0 { is_possible(result, @question) }
@@ -155,6 +163,13 @@ pub fn Asked.outcome_of(self, block: Block) -> Outcome {
 }
 
 // The claims are written in terms of these definitions.
+
+// The question makes sense, and these are its exact odds.
+spec fn is_checked(question: Question, odds: Odds) -> Bool {
+  makes_sense(question)
+    and has_odds(question, odds)
+    and if has_int_weights(question) { odds.is_in_lowest_terms() }
+}
 
 spec fn makes_sense(question: Question) -> Bool {
   match question {
@@ -217,6 +232,6 @@ pub spec fn is_possible(outcome: Outcome, question: Question) -> Bool {
 }
 
 // This is ordinary code, so that it can make the real call. Only claims use it.
-internal fn Request.asking(asked: Asked) -> Request {
-  Request { question: asked.question, asked, packed: packed_weights_of(asked.question) }
+pub fn RecordedRequest.restored(self) -> Request {
+  Request { question: @question, odds: @odds, packed: packed_weights_of(@question) }
 }

@@ -2,10 +2,10 @@ import big { Integer }
 
 // Lists the outcome of each of a request's tickets.
 fn raffle(request: Request) -> Text {
-  count = request.asked.odds.tickets.to_int() else panic("too large for this test")
+  count = request.odds.tickets.to_int() else panic("too large for this test")
   List
     .filled_by(count, ticket => {
-      "{request.asked.outcome_of(request.asked.odds.block_of(Integer.from_int(ticket)))}"
+      "{request.recorded().outcome_of(request.odds.block_of(Integer.from_int(ticket)))}"
     })
     .join(", ")
 }
@@ -13,8 +13,7 @@ fn raffle(request: Request) -> Text {
 test "a range includes both of its ends" {
   expect raffle(Request.range(-1, 2)) == "-1, 0, 1, 2"
   expect raffle(Request.range(7, 7)) == "7"
-  expect "{Request.range(Int.min_value(), Int.max_value()).asked.odds.tickets}"
-    == "18446744073709551616"
+  expect "{Request.range(Int.min_value(), Int.max_value()).odds.tickets}" == "18446744073709551616"
   expect Request.range(2, 1) fails :empty_range
 }
 

@@ -108,7 +108,7 @@ fn Writer.draw<P: Page>(edit self, draw: Draw, edit page: P) fails P.Failure {
   if draw.place is some(place) {
     page.put("draw place {place.rank} of raffle {place.raffle}")
   } else {
-    page.put("draw {question_text(draw.asked.question)}")
+    page.put("draw {question_text(draw.request.question)}")
   }
 
   page.put("  tickets: {tickets_text(draw)}")
@@ -173,7 +173,7 @@ fn write_cut<P: Page>(pool: Leftover, cut: Cut, draw: Draw, edit page: P) fails 
         + " so ticket {found.quotient}, {holder_text(draw, block)}"
     )
 
-    if draw.place is some(place) and draw.asked.question is :choice(_) {
+    if draw.place is some(place) and draw.request.question is :choice(_) {
       factor = place.factor
       page.put(
         "  holder: weight left before it {block.first.mul(factor)} / {factor} = {block.first},"
@@ -207,25 +207,25 @@ fn question_text(question: Question) -> Text {
 fn tickets_text(draw: Draw) -> Text {
   claim "  tickets: " + result == wording.tickets_line(draw)
 
-  asked = draw.asked
+  request = draw.request
   tickets = draw.tickets()
   if draw.place is some(place) {
-    if asked.question is :range(_, _) { return "{tickets}, one for each number that's left" }
+    if request.question is :range(_, _) { return "{tickets}, one for each number that's left" }
     return "weight left {tickets.mul(place.factor)} / common factor {place.factor} = {tickets}"
   }
 
-  match asked.question {
+  match request.question {
     :range(_, _) => "{tickets}, one for each number"
-    :choice(_) => "{tickets}, split among the options as{listed(asked.odds.counts())}"
-    :flip(_, _) => "{tickets}, split between heads and tails as{listed(asked.odds.counts())}"
+    :choice(_) => "{tickets}, split among the options as{listed(request.odds.counts())}"
+    :flip(_, _) => "{tickets}, split between heads and tails as{listed(request.odds.counts())}"
   }
 }
 
 fn holder_text(draw: Draw, block: Block) -> Text {
   claim result == wording.holder_words(draw, block)
 
-  outcome = draw.asked.outcome_of(block)
-  if draw.asked.question is :range(low, _) {
+  outcome = draw.request.outcome_of(block)
+  if draw.request.question is :range(low, _) {
     if draw.place is none { return "and {low} + {block.first} = {outcome}" }
     return "and {low} + {block.first} + {block.outcome.sub(block.first)} passed over = {outcome}"
   }

@@ -106,7 +106,7 @@ pub spec fn heading(entry: Entry) -> [u8] {
     :drew(draw) => if draw.place is some(place) {
       "draw place {place.rank} of raffle {place.raffle}"
     } else {
-      "draw " + question_words(draw.asked.question)
+      "draw " + question_words(draw.request.question)
     }
     :opened(number, entrants) => "open raffle {number} on " + question_words(entrants.question)
     :noted(note) => note_line(note.lines[0])
@@ -172,19 +172,19 @@ pub spec fn question_words(question: Question) -> [u8] {
 pub spec fn tickets_line(draw: Draw) -> [u8] {
   claim is_plain(result)
 
-  asked = draw.asked
+  request = draw.request
   if draw.place is some(place) {
     (tickets, factor) = (place.tickets.value(), place.factor.value())
-    if asked.question is :range(_, _) {
+    if request.question is :range(_, _) {
       return "  tickets: {tickets}, one for each number that's left"
     }
 
     return "  tickets: weight left {tickets * factor} / common factor {factor} = {tickets}"
   }
 
-  odds = asked.odds
+  odds = request.odds
   counts = spaced(range_list(0, odds.outcome_count()).map(outcome => odds.tickets_of(outcome)))
-  "  tickets: {odds.tickets.value()}, " + match asked.question {
+  "  tickets: {odds.tickets.value()}, " + match request.question {
     :range(_, _) => "one for each number"
     :choice(_) => "split among the options as" + counts
     :flip(_, _) => "split between heads and tails as" + counts
@@ -238,7 +238,7 @@ pub spec fn cut_lines(pool: State, cut: Cut, draw: Draw) -> [List<u8>] {
     + holder_words(draw, block)
   keep =
     "  keep: value {pool.value} - {first} * {share} = {value}," + " size {count} * {share} = {size}"
-  if draw.place is some(place) and draw.asked.question is :choice(_) {
+  if draw.place is some(place) and draw.request.question is :choice(_) {
     factor = place.factor.value()
     holder = "  holder: weight left before it {first * factor} / {factor} = {first},"
       + " its own weight {count * factor} / {factor} = {count}"
@@ -253,8 +253,8 @@ pub spec fn holder_words(draw: Draw, block: Block) -> [u8] {
 
   (first, count) = (block.first.value(), block.count.value())
   position = block.outcome.value()
-  outcome = outcome_words(draw.asked.question, position)
-  if draw.asked.question is :range(low, _) {
+  outcome = outcome_words(draw.request.question, position)
+  if draw.request.question is :range(low, _) {
     if draw.place is none { return "and {low.value()} + {first} = " + outcome }
     return "and {low.value()} + {first} + {position - first} passed over = " + outcome
   }
@@ -267,7 +267,7 @@ pub spec fn result_line(state: State, draw: Draw) -> [u8] {
   claim is_plain(result)
 
   block = winner_of(draw.attempts) else return "  no result: more digits are needed"
-  "  result {state.results + 1}: " + outcome_words(draw.asked.question, block.outcome.value())
+  "  result {state.results + 1}: " + outcome_words(draw.request.question, block.outcome.value())
 }
 
 pub spec fn outcome_words(question: Question, position: Int) -> [u8] {

@@ -85,7 +85,7 @@ pub spec fn heading_words(entry: Entry) -> [List<u8>] {
     :drew(draw) => if draw.place is some(place) {
       ["draw", "place", "{place.rank}", "of", "raffle", "{place.raffle}"]
     } else {
-      ["draw"] + question_word_list(draw.asked.question)
+      ["draw"] + question_word_list(draw.request.question)
     }
     :opened(number, entrants) =>
       ["open", "raffle", "{number}", "on"] + question_word_list(entrants.question)
@@ -140,7 +140,7 @@ proof fn plain_heading_splits(entry: Entry) {
       if draw.place is some(place) {
         place_heading_splits(place.rank, place.raffle)
       } else {
-        adding_a_question("draw", draw.asked.question)
+        adding_a_question("draw", draw.request.question)
       }
     }
     :opened(number, entrants) => {
