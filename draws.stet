@@ -15,13 +15,13 @@ part raffles, replay, proofs/replay
 
 import big { Integer }
 import system
-import ./choices { Choices, choices_in }
 import ./digits
 import ./figures { Tally, tally_of }
 import ./history { Draw, Entry, notes_in, results_in, standing_after }
 import ./lines {
   plainly_spaced, with_plain_spaces, without_blanks, words_in, words_of, words_read_from,
 }
+import ./list_cache { ListCache, cache_after }
 import ./note { Note, continues }
 import ./odds { Odds }
 import ./page { Page }
@@ -52,14 +52,14 @@ pub unique type Pool {
   reservoir: Reservoir,
   raffles: List<Raffle>,
   history: List<Entry>,
-  choices: Choices,
+  cache: ListCache,
   tally: Tally,
 }
   // The history is complete and true: doing it all again would lead to this reservoir and raffles.
   claim standing_after(@history, @reservoir.headroom) is some(standing)
     and standing.reservoir == @reservoir
     and standing.raffles == @raffles
-  claim identical(choices_in(@history), some(@choices))
+  claim identical(cache_after(@history), some(@cache))
   claim identical(tally_of(@history), some(@tally)) and figures.counts(@tally.so_far, @history)
 
   // Whatever is asked or fed, a raffle keeps its entrants and the places that have been drawn.
@@ -105,7 +105,7 @@ pub fn Pool.new(headroom: Headroom = default_headroom) -> Pool {
     reservoir: Reservoir.new(headroom),
     raffles: [],
     history: [],
-    choices: Choices.new(),
+    cache: ListCache.new(),
     tally: Tally.new(),
   }
 }
@@ -138,7 +138,7 @@ pub fn Pool.draw(edit self, request: Request) -> Outcome fails NeedMore {
   var draw = Draw { request: request.recorded(), attempts: @reservoir.draw(request.odds) }
   outcome = draw.outcome()
   if not draw.attempts.is_empty() {
-    draw.request = @choices.share(request)
+    draw.request = @cache.share(request)
     @tally.add_draw(draw)
     @history.push(:drew(draw))
   }

@@ -14,7 +14,7 @@ pub fn Pool.open_raffle(edit self, entrants: Request) -> Size fails BadRaffle {
       and @reservoir == old @reservoir
   }
 
-  opened = @choices.new_raffle(entrants)
+  opened = @cache.new_raffle(entrants)
   @history.push(:opened(@raffles.size + 1, opened.entrants))
   @raffles.push(opened)
   @raffles.size

@@ -295,7 +295,7 @@ internal spec fn Pool.is_like(self, other: Pool) -> Bool {
   are_alike(@history, other.history)
     and @reservoir == other.reservoir
     and @raffles == other.raffles
-    and identical(@choices, other.choices)
+    and identical(@cache, other.cache)
     and identical(@tally, other.tally)
     and results_in(@history) == results_in(other.history)
 }

@@ -5,7 +5,7 @@
 
 import big { Integer }
 import ./odds { Block, Odds, are_ints, total }
-import ./packed { PackedWeights, packing_is_one_to_one }
+import ./packed { PackedWeights }
 
 // What a user asks for, before it has been checked.
 pub type Question =
@@ -135,18 +135,6 @@ fn odds_of(question: Question) -> Odds fails BadRequest {
       Odds.weighted([heads, tails])
     }
   }
-}
-
-// For choices, this is a quicker `==`. If they're equal, this one goes on to share the other's
-// packed weights, so that comparing the two again won't read them.
-internal fn Request.recognize(edit self, other: Request) -> Bool {
-  claim result == (@question is :choice(_) and self == other)
-  claim self == old self
-
-  proof if @question is :choice(a) and other.question is :choice(b) { packing_is_one_to_one(a, b) }
-  if @packed is none or @packed != other.packed { return false }
-  @packed = other.packed
-  true
 }
 
 // Returns the outcome that holds a block of this request's tickets.

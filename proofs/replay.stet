@@ -146,7 +146,7 @@ proof fn note_is_read_whole(added: Note, original: Note, given: [List<u8>], writ
 proof fn alike_histories_agree(a: [Entry], b: [Entry], headroom: Headroom) {
   require are_alike(a, b)
   claim standing_after(a, headroom) == standing_after(b, headroom)
-  claim identical(choices_in(a), choices_in(b)) and results_in(a) == results_in(b)
+  claim identical(cache_after(a), cache_after(b)) and results_in(a) == results_in(b)
   claim identical(tally_of(a), tally_of(b))
   claim wording.state_after(a) == wording.state_after(b)
   claim words_of(wording.lines_so_far(a, headroom)) == words_of(wording.lines_so_far(b, headroom))
