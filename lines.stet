@@ -144,36 +144,6 @@ pub spec fn is_made_of(text: [u8], lines: [List<u8>]) -> Bool {
     and (text.is_empty() or (text[0] < 128 and text[text.size - 1] == '\n'))
 }
 
-pub proof fn adding_a_line(text: [u8], lines: [List<u8>], line: [u8]) {
-  require is_made_of(text, lines), is_one_line(line)
-  claim is_made_of(text + line + "\n", lines + [line])
-
-  text_is_not_blank(line, 2)
-}
-
-proof fn text_is_not_blank(line: [u8], at: Int) {
-  require 0 <= at < line.size, is_printable(line[..at + 1]), line[at] != ' '
-  decreases at
-  claim not is_blank(line)
-
-  if at > 0 { text_is_not_blank(line[1..], at - 1) }
-}
-
-pub proof fn printable_is_plainly_spaced(line: [u8]) {
-  require is_printable(line)
-  claim plainly_spaced(line) == line
-
-  printable_decodes_to_printable(line)
-  unicode.utf8_round_trips_text(line)
-}
-
-proof fn printable_decodes_to_printable(line: [u8]) {
-  require is_printable(line)
-  claim every n in utf8_chars(line) { 0x20 <= n <= 0x7e }
-
-  if not line.is_empty() { printable_decodes_to_printable(line[1..]) }
-}
-
 pub spec fn is_word(text: [u8]) -> Bool {
   not text.is_empty() and every byte in text { ' ' < byte <= '~' }
 }
@@ -184,21 +154,4 @@ pub spec fn has_first_word(line: [u8], start: Int, end: Int) -> Bool {
     and (every at in 0..start { line[at] == ' ' })
     and is_word(line[start..end])
     and line[end] == ' '
-}
-
-pub proof fn adding_a_word(line: [u8], word: [u8]) {
-  require is_word(word)
-  decreases line.size
-  claim (line + " " + word).word_list() == line.word_list() + [word]
-
-  start = line.word_start(0)
-  if start == line.size { return }
-
-  end = line.word_end(start + 1)
-  adding_a_word(line[end..], word)
-}
-
-pub proof fn one_word(word: [u8]) {
-  require is_word(word)
-  claim word.word_list() == [word]
 }

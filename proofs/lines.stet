@@ -1,6 +1,66 @@
-// Why a line in any language can be cut after its first word, and put together again.
+// What the proofs need to know about joining and splitting lines and words.
 
 part of lines
+
+// A line or a word that's added at the end of a text is the last that it splits into.
+
+pub proof fn adding_a_line(text: [u8], lines: [List<u8>], line: [u8]) {
+  require is_made_of(text, lines), is_one_line(line)
+  claim is_made_of(text + line + "\n", lines + [line])
+
+  text_is_not_blank(line, 2)
+}
+
+proof fn text_is_not_blank(line: [u8], at: Int) {
+  require 0 <= at < line.size, is_printable(line[..at + 1]), line[at] != ' '
+  decreases at
+  claim not is_blank(line)
+
+  if at > 0 { text_is_not_blank(line[1..], at - 1) }
+}
+
+pub proof fn adding_a_word(line: [u8], word: [u8]) {
+  require is_word(word)
+  decreases line.size
+  claim (line + " " + word).word_list() == line.word_list() + [word]
+
+  start = line.word_start(0)
+  if start == line.size { return }
+
+  end = line.word_end(start + 1)
+  adding_a_word(line[end..], word)
+}
+
+pub proof fn one_word(word: [u8]) {
+  require is_word(word)
+  claim word.word_list() == [word]
+}
+
+// Printable ASCII decodes to itself.
+
+pub proof fn printable_is_plainly_spaced(line: [u8]) {
+  require is_printable(line)
+  claim plainly_spaced(line) == line
+
+  printable_decodes_to_printable(line)
+  unicode.utf8_round_trips_text(line)
+}
+
+proof fn printable_decodes_to_printable(line: [u8]) {
+  require is_printable(line)
+  claim every n in utf8_chars(line) { 0x20 <= n <= 0x7e }
+
+  if not line.is_empty() { printable_decodes_to_printable(line[1..]) }
+}
+
+proof fn printable_decodes_to_itself(text: [u8]) {
+  require is_printable(text)
+  claim utf8_chars(text) == text.map(byte => Int(byte))
+
+  if not text.is_empty() { printable_decodes_to_itself(text[1..]) }
+}
+
+// A line in any language can be cut after its first word, and put together again.
 
 spec fn is_first_word(chars: [Int], start: Int, end: Int) -> Bool {
   0 <= start <= end <= chars.size
@@ -149,11 +209,4 @@ proof fn encoding_adds_no_ascii(chars: [Int]) {
   claim every byte in unicode.utf8_of_chars(chars) { byte >= 128 or chars.has(Int(byte)) }
 
   if not chars.is_empty() { encoding_adds_no_ascii(chars[..chars.size - 1]) }
-}
-
-proof fn printable_decodes_to_itself(text: [u8]) {
-  require is_printable(text)
-  claim utf8_chars(text) == text.map(byte => Int(byte))
-
-  if not text.is_empty() { printable_decodes_to_itself(text[1..]) }
 }
