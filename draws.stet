@@ -18,9 +18,7 @@ import system
 import ./digits
 import ./figures { Tally, tally_of }
 import ./history { Draw, Entry, notes_in, results_in, standing_after }
-import ./lines {
-  plainly_spaced, with_plain_spaces, without_blanks, words_in, words_of, words_read_from,
-}
+import ./lines { ordinarily_spaced, with_ordinary_spaces, without_blanks, words_by_line, words_in }
 import ./list_cache { ListCache, cache_after }
 import ./note { Note, continues }
 import ./odds { Odds }
@@ -317,9 +315,9 @@ pub fn Pool.transcript(self) -> Text {
   claim without_blanks(result.lines()) == @lines()
 
   // Nothing that a note says can begin a line of its own, or write over another.
-  claim every line in without_blanks(result.lines()) { lines.stays_in_line(line) }
+  claim every line in without_blanks(result.lines()) { lines.is_safe_to_show(line) }
 
-  proof wording.lines_stay_in_line(@history, @reservoir)
+  proof wording.lines_are_safe(@history, @reservoir)
   transcript.sheet_of(@history, @reservoir).into_text()
 }
 
@@ -377,4 +375,4 @@ spec fn Pool.is_short_with(self, count: Int, base: Int, odds: Odds) -> Bool {
 // The lines of a pool's transcript, apart from the blank ones.
 spec fn Pool.lines(self) -> [List<u8>] { wording.lines_of(@history, @reservoir) }
 
-spec fn Pool.words(self) -> [List<List<u8>>] { words_of(@lines()) }
+spec fn Pool.words(self) -> [List<List<u8>>] { words_by_line(@lines()) }

@@ -4,7 +4,7 @@ import big { Integer }
 import ./digits { Digits }
 import ./note { Note, joined }
 import ./raffle { BadRaffle, Raffle, as_opened }
-import ./request { RecordedRequest, Outcome, Request }
+import ./request { Outcome, RecordedRequest, Request }
 import ./reservoir { Attempt, Headroom, Reservoir }
 
 pub type Entry =

@@ -1,24 +1,23 @@
-// How a replay reads a line's spaces, and what the proofs need to know about splitting text into
-// lines and words.
+// How a transcript's text is split into lines and words, and what a line may hold.
 
 part proofs/lines
 
 import unicode
 
 // Returns the line with an ordinary space for each white space character.
-pub fn with_plain_spaces(line: Str) -> Text {
-  claim result == plainly_spaced(line)
+pub fn with_ordinary_spaces(line: Str) -> Text {
+  claim result == ordinarily_spaced(line)
 
   // Most lines have only ordinary spaces, and needn't be decoded.
   if line.bytes.all(byte => ' ' <= byte <= '~') {
-    proof printable_is_plainly_spaced(line)
+    proof printable_is_ordinarily_spaced(line)
     return line
   }
 
-  plain =
+  spaced =
     Text.from_chars(line.char_list().map(symbol => if symbol.is_space() { ' ' } else { symbol }))
-  proof unicode.utf8_round_trips_text(plain)
-  plain
+  proof unicode.utf8_round_trips_text(spaced)
+  spaced
 }
 
 // Whether a note's line has to end at this character, since a viewer or a terminal may act on it.
@@ -32,13 +31,15 @@ pub fn ends_a_line(symbol: Char) -> Bool {
 // space for each character that could end a line. Unless that was white space, the words then
 // differ, so a replay refuses the line.
 pub fn after_first_word(line: Str) -> Text {
-  claim has_no_break(result) and stays_in_line(result)
-  claim if not words_in(line).is_empty() and all_stay_in_line(words_in(line)) {
+  claim has_no_cr_or_lf(result) and is_safe_to_show(result)
+  claim if not words_in(line).is_empty() and are_safe_to_show(words_in(line)) {
     words_in(result) == words_in(line)[1..]
   }
 
   claim every start: Int, end: Int {
-    if has_first_word(line, start, end) and stays_in_line(line) { result == line.bytes[end + 1..] }
+    if has_first_word(line, start, end) and is_safe_to_show(line) {
+      result == line.bytes[end + 1..]
+    }
   }
 
   symbols = line.char_list()
@@ -56,7 +57,7 @@ pub fn after_first_word(line: Str) -> Text {
   rest = Text.from_chars(kept.map(symbol => if ends_a_line(symbol) { ' ' } else { symbol }))
   proof rest_has_the_other_words(line, word_start, at, rest)
   prove every start: Int, end: Int {
-    if has_first_word(line, start, end) and stays_in_line(line) { rest == line.bytes[end + 1..] }
+    if has_first_word(line, start, end) and is_safe_to_show(line) { rest == line.bytes[end + 1..] }
   } by {
     rest_is_exact(line, word_start, at, rest, start, end)
   }
@@ -64,28 +65,7 @@ pub fn after_first_word(line: Str) -> Text {
   rest
 }
 
-pub spec fn plainly_spaced(line: [u8]) -> [u8] {
-  opaque
-  plainly_encoded(utf8_chars(line))
-}
-
-spec fn plainly_encoded(chars: [Int]) -> [u8] {
-  unicode.utf8_of_chars(chars.map(n => if is_white_space(n) { 0x20 } else { n }))
-}
-
-// Unicode's White_Space property.
-spec fn is_white_space(n: Int) -> Bool {
-  n is 0x9..=0xd | 0x20 | 0x85 | 0xa0 | 0x1680 | 0x2000..=0x200a
-    or n is 0x2028 | 0x2029 | 0x202f | 0x205f | 0x3000
-}
-
-// A line's words, whatever white space parts them.
-pub spec fn words_in(line: [u8]) -> [List<u8>] { plainly_spaced(line).word_list() }
-
-// The words of each line that isn't blank.
-pub spec fn words_read_from(lines: [List<u8>]) -> [List<List<u8>>] {
-  words_of(without_blanks(lines))
-}
+// The claims are written in terms of the definitions below. These ones say how a text is read.
 
 pub spec fn is_blank(line: [u8]) -> Bool {
   every n in utf8_chars(line) { is_blank_char(n) }
@@ -95,33 +75,38 @@ pub spec fn without_blanks(lines: [List<u8>]) -> [List<u8>] {
   lines.filter(line => not is_blank(line))
 }
 
-pub spec fn words_of(lines: [List<u8>]) -> [List<List<u8>>] { lines.map(line => words_in(line)) }
+// One line's words, whatever white space parts them.
+pub spec fn words_in(line: [u8]) -> [List<u8>] { ordinarily_spaced(line).word_list() }
 
-pub spec fn is_printable(text: [u8]) -> Bool {
-  every byte in text { ' ' <= byte <= '~' }
+pub spec fn words_by_line(lines: [List<u8>]) -> [List<List<u8>>] {
+  lines.map(line => words_in(line))
 }
 
-// Such a line survives being joined to others and split again. No line is indented by more than two
-// spaces, so its third byte shows that it isn't blank.
-pub spec fn is_one_line(line: [u8]) -> Bool {
-  has_no_break(line) and line.size >= 3 and is_printable(line[..3]) and line[2] != ' '
+// This is what `with_ordinary_spaces` returns.
+pub spec fn ordinarily_spaced(line: [u8]) -> [u8] {
+  opaque
+  spaced_utf8(utf8_chars(line))
 }
 
-pub spec fn are_single_lines(lines: [List<u8>]) -> Bool {
-  every line in lines { is_one_line(line) }
+spec fn spaced_utf8(chars: [Int]) -> [u8] {
+  unicode.utf8_of_chars(chars.map(n => if is_white_space(n) { 0x20 } else { n }))
 }
 
-pub spec fn has_no_break(text: [u8]) -> Bool {
-  every byte in text { byte != '\r' and byte != '\n' }
+// Unicode's White_Space property.
+spec fn is_white_space(n: Int) -> Bool {
+  n is 0x9..=0xd | 0x20 | 0x85 | 0xa0 | 0x1680 | 0x2000..=0x200a
+    or n is 0x2028 | 0x2029 | 0x202f | 0x205f | 0x3000
 }
+
+// These say that a viewer shows a line as it was written.
 
 // No viewer would break a line at any of this text, and no terminal would take any as a command.
-pub spec fn stays_in_line(text: [u8]) -> Bool {
+pub spec fn is_safe_to_show(text: [u8]) -> Bool {
   every n in utf8_chars(text) { not is_line_ender(n) }
 }
 
-pub spec fn all_stay_in_line(texts: [List<u8>]) -> Bool {
-  every text in texts { stays_in_line(text) }
+pub spec fn are_safe_to_show(texts: [List<u8>]) -> Bool {
+  every text in texts { is_safe_to_show(text) }
 }
 
 // Every control character but tab, and the line and paragraph separators.
@@ -129,19 +114,41 @@ pub spec fn is_line_ender(n: Int) -> Bool {
   n != 0x9 and n is 0..=0x1f | 0x7f..=0x9f | 0x2028 | 0x2029
 }
 
-// Every line but a note's is like this.
-pub spec fn is_plain(line: [u8]) -> Bool {
-  is_printable(line) and line.size >= 3 and line[2] != ' '
+// These say that a replay gets back the lines that were written.
+
+// The line comes back whole if it's joined to others and split again. No line is indented by more
+// than two spaces, so its third byte shows that it won't be dropped as blank.
+pub spec fn survives_splitting(line: [u8]) -> Bool {
+  has_no_cr_or_lf(line) and line.size >= 3 and is_printable(line[..3]) and line[2] != ' '
 }
 
-pub spec fn are_plain(lines: [List<u8>]) -> Bool {
-  every line in lines { is_plain(line) }
+pub spec fn all_survive_splitting(lines: [List<u8>]) -> Bool {
+  every line in lines { survives_splitting(line) }
+}
+
+pub spec fn has_no_cr_or_lf(text: [u8]) -> Bool {
+  every byte in text { byte != '\r' and byte != '\n' }
 }
 
 // Whether a text is these lines and some blank ones, and is ready for another.
 pub spec fn is_made_of(text: [u8], lines: [List<u8>]) -> Bool {
   without_blanks(text.line_list()) == lines
     and (text.is_empty() or (text[0] < 128 and text[text.size - 1] == '\n'))
+}
+
+// These describe printable ASCII, which is all that a transcript has outside its notes' text.
+
+pub spec fn is_printable(text: [u8]) -> Bool {
+  every byte in text { ' ' <= byte <= '~' }
+}
+
+// Every line but a note's is like this, so it's safe to show, and survives splitting.
+pub spec fn is_ascii_line(line: [u8]) -> Bool {
+  is_printable(line) and line.size >= 3 and line[2] != ' '
+}
+
+pub spec fn are_ascii_lines(lines: [List<u8>]) -> Bool {
+  every line in lines { is_ascii_line(line) }
 }
 
 pub spec fn is_word(text: [u8]) -> Bool {

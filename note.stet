@@ -1,8 +1,9 @@
 // A user's remark, kept as the lines that a transcript shows it in.
 
 import ./lines {
-  adding_any_text, all_stay_in_line, stays_in_line, after_first_word, ends_a_line, has_first_word,
-  has_no_break, is_blank, printable_is_plainly_spaced, with_plain_spaces, without_blanks, words_in,
+  adding_any_text, after_first_word, are_safe_to_show, ends_a_line, has_first_word, has_no_cr_or_lf,
+  is_blank, is_safe_to_show, printable_is_ordinarily_spaced, with_ordinary_spaces, without_blanks,
+  words_in,
 }
 import ./wording { mark_of, note_line, note_line_splits, note_lines }
 
@@ -112,8 +113,8 @@ internal fn Note.read(first: Str, following: [Str]) -> Note {
   if lines.size == 1 and lines[0].text.is_empty() {
     proof adding_any_text("note", "")
     proof adding_any_text("note", " ")
-    proof printable_is_plainly_spaced(" ")
-    proof printable_is_plainly_spaced("")
+    proof printable_is_ordinarily_spaced(" ")
+    proof printable_is_ordinarily_spaced("")
     lines[0].text = " "
   }
 
@@ -122,14 +123,14 @@ internal fn Note.read(first: Str, following: [Str]) -> Note {
 
 fn Line.read(lead: Lead, written: Str) -> Line {
   proved require has_mark(written, lead)
-  claim result.lead == lead and result.is_one_line() and result.is_read_from(written)
+  claim result.lead == lead and result.has_safe_text() and result.is_read_from(written)
 
   line = Line { lead, text: after_first_word(written) }
   prove every original: Line {
-    if written == note_line(original) and original.is_one_line() { line == original }
+    if written == note_line(original) and original.has_safe_text() { line == original }
   } by {
     note_line_splits(original)
-    wording.note_line_stays_in_line(original)
+    wording.note_line_is_safe(original)
     prove has_first_word(
       written,
       if lead is :start { 0 } else { 2 },
@@ -144,8 +145,8 @@ fn continuing_lead(line: Str) -> Lead? {
   claim (result is not none) == continues(words_in(line))
   claim if result is some(lead) { lead is not :start and has_mark(line, lead) }
 
-  plain = with_plain_spaces(line)
-  lead_marked(try plain.words().first())
+  spaced = with_ordinary_spaces(line)
+  lead_marked(try spaced.words().first())
 }
 
 fn lead_marked(word: Str) -> Lead? {
@@ -194,10 +195,10 @@ pub spec fn make_a_note(lines: [Line]) -> Bool {
 }
 
 spec fn are_well_formed(lines: [Line]) -> Bool {
-  every at, line in lines { (line.lead is :start) == (at == 0) and line.is_one_line() }
+  every at, line in lines { (line.lead is :start) == (at == 0) and line.has_safe_text() }
 }
 
-pub spec fn Line.is_one_line(self) -> Bool { has_no_break(@text) and stays_in_line(@text) }
+pub spec fn Line.has_safe_text(self) -> Bool { has_no_cr_or_lf(@text) and is_safe_to_show(@text) }
 
 spec fn has_mark(line: [u8], lead: Lead) -> Bool {
   words_in(line).size > 0 and words_in(line)[0] == mark_of(lead)
@@ -225,12 +226,12 @@ spec fn are_read_from(lines: [Line], written: [List<u8>]) -> Bool {
 
 spec fn Line.is_read_from(self, written: [u8]) -> Bool {
   @has_words_of(written) and every original: Line {
-    if written == note_line(original) and original.is_one_line() { self == original }
+    if written == note_line(original) and original.has_safe_text() { self == original }
   }
 }
 
 // A word with a control character is the only kind that isn't kept.
 spec fn Line.has_words_of(self, written: [u8]) -> Bool {
   has_mark(written, @lead)
-    and if all_stay_in_line(words_in(written)) { words_in(note_line(self)) == words_in(written) }
+    and if are_safe_to_show(words_in(written)) { words_in(note_line(self)) == words_in(written) }
 }

@@ -31,21 +31,21 @@ pub fn PackedWeights.of(weights: [Integer]) -> PackedWeights {
 
 // The claims are written in terms of these definitions.
 
-pub spec fn PackedWeights.holds(self, weights: [Integer]) -> Bool { @words == words_of(weights) }
+pub spec fn PackedWeights.holds(self, weights: [Integer]) -> Bool { @words == packing_of(weights) }
 
 // A weight that fits in an Int is one word. Any other is its limbs, and then how many those were.
-spec fn words_of(weights: [Integer]) -> [u64] {
+spec fn packing_of(weights: [Integer]) -> [u64] {
   last = weights.last() else return []
-  earlier = words_of(weights[..weights.size - 1])
+  earlier = packing_of(weights[..weights.size - 1])
   if 0 <= last.value() <= Int.max_value() { return earlier + [u64(last.value())] }
   earlier + last.magnitude.limbs + [u64(long_mark + last.magnitude.limbs.size)]
 }
 
 pub proof fn packing_is_one_to_one(a: [Integer], b: [Integer]) {
   require every weight in a + b { weight.value() >= 0 }
-  claim if words_of(a) == words_of(b) { a == b }
+  claim if packing_of(a) == packing_of(b) { a == b }
 
-  if words_of(a) == words_of(b) and a.last() is some(a_last) and b.last() is some(b_last) {
+  if packing_of(a) == packing_of(b) and a.last() is some(a_last) and b.last() is some(b_last) {
     (a_start, b_start) = (a[..a.size - 1], b[..b.size - 1])
     a_last.equals_by_value(b_last)
     packing_is_one_to_one(a_start, b_start)

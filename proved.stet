@@ -5,7 +5,7 @@
 import ./digits { Digit }
 import ./draws { Pool }
 import ./leftover { Cut, Leftover, is_cut }
-import ./lines { words_read_from }
+import ./lines { without_blanks, words_by_line }
 import ./odds { Odds }
 import ./reservoir {
   Attempt, Reservoir, is_draw, number, shares_of, span, stops_of, takes_just_enough, winner_of,
@@ -25,7 +25,10 @@ pub fn replaying_gives_the_same_pool(pool: Pool) -> ProofOnly<Bool> fails draws.
 // Two texts with the same words are both refused, or both give the same pool, whatever white space
 // is between those words. Only the white space in its notes can differ.
 pub fn spacing_never_matters(text: Str, respaced: Str) -> ProofOnly<Bool> {
-  claim if words_read_from(text.lines()) == words_read_from(respaced.lines()) { result }
+  claim if words_by_line(without_blanks(text.lines()))
+      == words_by_line(without_blanks(respaced.lines())) {
+    result
+  }
 
   pool: Pool? = draws.replay(text) catch _ { none }
   again: Pool? = draws.replay(respaced) catch _ { none }

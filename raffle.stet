@@ -3,7 +3,7 @@
 import big { Integer }
 import ./lineup { Lineup }
 import ./odds { Odds }
-import ./request { RecordedRequest, Outcome, Question, has_int_weights, is_possible, position_of }
+import ./request { Outcome, Question, RecordedRequest, has_int_weights, is_possible, position_of }
 import ./reservoir { Attempt, Reservoir, is_draw, takes_just_enough, winner_of }
 
 pub type Raffle {

@@ -45,7 +45,7 @@ BadTranscript is Shown {
 pub fn replay(text: Str, max_number_length: Size = system.default_decode_limit) -> Pool
     fails BadTranscript {
   spec given = without_blanks(text.lines())
-  spec read = words_read_from(text.lines())
+  spec read = words_by_line(given)
 
   // A text with the words of any pool's transcript is accepted, if it's within the limit, and gives
   // back that very pool. Only its notes' spaces can differ, and only if the text's do.
@@ -119,7 +119,7 @@ pub fn replay(text: Str, max_number_length: Size = system.default_decode_limit) 
   if reader.skip_blank_lines() { fail reader.error(:text_after_end) }
   prove reader.written() == pool.lines()
   prove reader.lines[..reader.at] == reader.lines
-  prove reader.expected() == words_of(reader.written())
+  prove reader.expected() == words_by_line(reader.written())
   pool
 }
 
@@ -227,14 +227,15 @@ fn read_integer(word: Str, limit: Size) -> Integer fails Fault {
 
 // The lines before `at` have been matched, word for word, with those that the writer put.
 type Reader { lines: List<Str>, at: Size, matched: ProofOnly<List<List<u8>>> }
-  claim @at <= @lines.size and words_read_from(@lines[..@at]) == words_of(@matched)
+  claim @at <= @lines.size
+    and words_by_line(without_blanks(@lines[..@at])) == words_by_line(@matched)
 
 // Returns false if no other line is left.
 fn Reader.skip_blank_lines(edit self) -> Bool {
   claim @lines == old @lines and @matched == old @matched
   claim result == (@at < @lines.size) and result == (@matched.size < @expected().size)
   claim if result {
-    plainly_spaced(@lines[@at]).word_list() == @expected()[@matched.size]
+    ordinarily_spaced(@lines[@at]).word_list() == @expected()[@matched.size]
       and not lines.is_blank(@lines[@at])
   }
 
@@ -254,11 +255,13 @@ fn Reader.peek(edit self) -> Text fails BadTranscript {
   claim succeeds == (@matched.size < @expected().size)
   claim if succeeds { result.word_list() == @expected()[@matched.size] }
   claim if succeeds {
-    @at < @lines.size and result == plainly_spaced(@lines[@at]) and not lines.is_blank(@lines[@at])
+    @at < @lines.size
+      and result == ordinarily_spaced(@lines[@at])
+      and not lines.is_blank(@lines[@at])
   }
 
   if not @skip_blank_lines() { fail @error(:cut_short) }
-  with_plain_spaces(@lines[@at])
+  with_ordinary_spaces(@lines[@at])
 }
 
 // Returns the note that begins on the line that `peek` gave.
@@ -273,11 +276,11 @@ fn Reader.peek_note(self) -> Note {
 
 Reader is Page {
   spec fn written(self) -> [List<u8>] { @matched }
-  spec fn expected(self) -> [List<List<u8>>] { words_read_from(@lines) }
+  spec fn expected(self) -> [List<List<u8>>] { words_by_line(without_blanks(@lines)) }
 
   fn put(edit self, line: Str) fails BadTranscript {
     next = @peek()
-    if @lines[@at] != line and next.words().list() != with_plain_spaces(line).words().list() {
+    if @lines[@at] != line and next.words().list() != with_ordinary_spaces(line).words().list() {
       fail @error(:differs(line.trim()))
     }
 
@@ -306,7 +309,7 @@ spec fn are_alike(entries: [Entry], others: [Entry]) -> Bool {
 
 spec fn is_alike(entry: Entry, other: Entry) -> Bool {
   if entry is :noted(a) and other is :noted(b) {
-    words_of(wording.note_lines(a.lines)) == words_of(wording.note_lines(b.lines))
+    words_by_line(wording.note_lines(a.lines)) == words_by_line(wording.note_lines(b.lines))
   } else {
     entry == other
   }

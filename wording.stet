@@ -7,9 +7,9 @@ import ./digits { Digit }
 import ./history { Draw, Entry }
 import ./leftover { Cut }
 import ./lines {
-  adding_a_word, adding_any_text, are_plain, are_single_lines, is_plain, is_printable, is_word,
-  all_stay_in_line, printable_head_stays_in_line, stays_in_line, words_stay_in_line, one_word,
-  printable_is_plainly_spaced, words_in,
+  adding_a_word, adding_any_text, all_survive_splitting, are_ascii_lines, are_safe_to_show,
+  is_ascii_line, is_printable, is_safe_to_show, is_word, one_word, printable_head_is_safe,
+  printable_is_ordinarily_spaced, words_are_safe, words_in,
 }
 import ./note { Lead, Line }
 import ./odds { Block, Odds }
@@ -21,13 +21,13 @@ pub spec data State { value: Int, size: Int, results: Int }
 
 // Every line but the blank ones.
 pub spec fn lines_of(history: [Entry], reservoir: Reservoir) -> [List<u8>] {
-  claim are_single_lines(result)
+  claim all_survive_splitting(result)
 
   lines_so_far(history, reservoir.headroom) + [closing_line(state_after(history), reservoir)]
 }
 
 pub spec fn lines_so_far(history: [Entry], headroom: Int) -> [List<u8>] {
-  claim are_single_lines(result)
+  claim all_survive_splitting(result)
 
   last = history.last() else return opening_lines(headroom)
   earlier = history[..history.size - 1]
@@ -61,7 +61,7 @@ pub spec fn after_taking(state: State, taken: [Digit]) -> State {
 }
 
 pub spec fn opening_lines(headroom: Int) -> [List<u8>] {
-  claim are_plain(result)
+  claim are_ascii_lines(result)
 
   [
     "headroom {headroom}",
@@ -73,7 +73,7 @@ pub spec fn opening_lines(headroom: Int) -> [List<u8>] {
 }
 
 pub spec fn closing_line(state: State, reservoir: Reservoir) -> [u8] {
-  claim is_plain(result)
+  claim is_ascii_line(result)
 
   "end with "
     + counted(state.results, "result")
@@ -87,7 +87,7 @@ pub spec fn counted(count: Int, noun: [u8]) -> [u8] {
 }
 
 pub spec fn entry_lines(state: State, entry: Entry) -> [List<u8>] {
-  claim are_single_lines(result) and (entry is :noted(_) or are_plain(result))
+  claim all_survive_splitting(result) and (entry is :noted(_) or are_ascii_lines(result))
 
   if entry is :noted(note) { return note_lines(note.lines) }
   if entry is :opened(_, entrants) { return [heading(entry)] + rule_lines(entrants.question) }
@@ -99,7 +99,7 @@ pub spec fn entry_lines(state: State, entry: Entry) -> [List<u8>] {
 
 // An entry's first line is all that a replay goes by, unless it's a note's.
 pub spec fn heading(entry: Entry) -> [u8] {
-  claim entry is :noted(_) or is_plain(result)
+  claim entry is :noted(_) or is_ascii_line(result)
 
   match entry {
     :fed(digits) => "feed base {digits.base} digits" + spaced(digits.values)
@@ -141,7 +141,7 @@ spec fn hex_digit(n: Int) -> u8 {
 }
 
 pub spec fn rule_lines(entrants: Question) -> [List<u8>] {
-  claim are_plain(result)
+  claim are_ascii_lines(result)
 
   if entrants is :range(_, _) {
     [
@@ -170,7 +170,7 @@ pub spec fn question_words(question: Question) -> [u8] {
 }
 
 pub spec fn tickets_line(draw: Draw) -> [u8] {
-  claim is_plain(result)
+  claim is_ascii_line(result)
 
   request = draw.request
   if draw.place is some(place) {
@@ -192,7 +192,7 @@ pub spec fn tickets_line(draw: Draw) -> [u8] {
 }
 
 pub spec fn attempt_lines(state: State, attempts: [Attempt], draw: Draw) -> [List<u8>] {
-  claim are_plain(result)
+  claim are_ascii_lines(result)
 
   last = attempts.last() else return []
   earlier = attempts[..attempts.size - 1]
@@ -203,7 +203,7 @@ pub spec fn attempt_lines(state: State, attempts: [Attempt], draw: Draw) -> [Lis
 }
 
 pub spec fn take_lines(state: State, taken: [Digit]) -> [List<u8>] {
-  claim are_plain(result)
+  claim are_ascii_lines(result)
 
   last = taken.last() else return []
   earlier = taken[..taken.size - 1]
@@ -211,7 +211,7 @@ pub spec fn take_lines(state: State, taken: [Digit]) -> [List<u8>] {
 }
 
 pub spec fn take_line(pool: State, digit: Digit) -> [u8] {
-  claim is_plain(result)
+  claim is_ascii_line(result)
 
   "  take {digit.value}: value {pool.value} * {digit.base} + {digit.value}"
     + " = {pool.value * digit.base + digit.value},"
@@ -219,7 +219,7 @@ pub spec fn take_line(pool: State, digit: Digit) -> [u8] {
 }
 
 pub spec fn cut_lines(pool: State, cut: Cut, draw: Draw) -> [List<u8>] {
-  claim are_plain(result)
+  claim are_ascii_lines(result)
 
   (tickets, share) = (draw.tickets().value(), cut.share.value())
   (value, size) = (cut.kept.value.value(), cut.kept.size.value())
@@ -264,7 +264,7 @@ pub spec fn holder_words(draw: Draw, block: Block) -> [u8] {
 }
 
 pub spec fn result_line(state: State, draw: Draw) -> [u8] {
-  claim is_plain(result)
+  claim is_ascii_line(result)
 
   block = winner_of(draw.attempts) else return "  no result: more digits are needed"
   "  result {state.results + 1}: " + outcome_words(draw.request.question, block.outcome.value())

@@ -5,7 +5,7 @@ part of lines
 // A line or a word that's added at the end of a text is the last that it splits into.
 
 pub proof fn adding_a_line(text: [u8], lines: [List<u8>], line: [u8]) {
-  require is_made_of(text, lines), is_one_line(line)
+  require is_made_of(text, lines), survives_splitting(line)
   claim is_made_of(text + line + "\n", lines + [line])
 
   text_is_not_blank(line, 2)
@@ -38,9 +38,9 @@ pub proof fn one_word(word: [u8]) {
 
 // Printable ASCII decodes to itself.
 
-pub proof fn printable_is_plainly_spaced(line: [u8]) {
+pub proof fn printable_is_ordinarily_spaced(line: [u8]) {
   require is_printable(line)
-  claim plainly_spaced(line) == line
+  claim ordinarily_spaced(line) == line
 
   printable_decodes_to_printable(line)
   unicode.utf8_round_trips_text(line)
@@ -81,8 +81,8 @@ spec fn chars_after(chars: [Int], end: Int) -> [Int] {
 proof fn rest_has_the_other_words(line: [u8], start: Int, end: Int, rest: [u8]) {
   require is_utf8(line), is_first_word(utf8_chars(line), start, end)
   require is_utf8(rest), utf8_chars(rest) == chars_after(utf8_chars(line), end)
-  claim has_no_break(rest) and stays_in_line(rest)
-  claim if not words_in(line).is_empty() and all_stay_in_line(words_in(line)) {
+  claim has_no_cr_or_lf(rest) and is_safe_to_show(rest)
+  claim if not words_in(line).is_empty() and are_safe_to_show(words_in(line)) {
     words_in(rest) == words_in(line)[1..]
   }
 
@@ -91,10 +91,10 @@ proof fn rest_has_the_other_words(line: [u8], start: Int, end: Int, rest: [u8]) 
   unicode.utf8_round_trips_text(rest)
   encoding_adds_no_ascii(utf8_chars(rest))
   first_word_is_alone(chars[..end], start)
-  if end < chars.size and all_stay_in_line(words_in(line)) {
+  if end < chars.size and are_safe_to_show(words_in(line)) {
     words_keep_all_but_spaces(chars)
     words_part_at_a_space(chars, end)
-    prove plainly_encoded(utf8_chars(rest)) == plainly_encoded(chars[end + 1..])
+    prove spaced_utf8(utf8_chars(rest)) == spaced_utf8(chars[end + 1..])
   }
 }
 
@@ -108,7 +108,7 @@ proof fn rest_is_exact(
 ) {
   require is_utf8(line), is_first_word(utf8_chars(line), start, end)
   require is_utf8(rest), utf8_chars(rest) == chars_after(utf8_chars(line), end)
-  require has_first_word(line, byte_start, byte_end), stays_in_line(line)
+  require has_first_word(line, byte_start, byte_end), is_safe_to_show(line)
   claim rest == line[byte_end + 1..]
 
   (head, tail) = (line[..byte_end + 1], line[byte_end + 1..])
@@ -129,22 +129,22 @@ pub proof fn adding_any_text(head: [u8], text: [u8]) {
   require is_printable(head)
   claim words_in(head + " " + text) == head.word_list() + words_in(text)
 
-  printable_is_plainly_spaced(head)
+  printable_is_ordinarily_spaced(head)
   chars = utf8_chars(head + " " + text)
   prove chars == utf8_chars(head) + [0x20] + utf8_chars(text)
   words_part_at_a_space(chars, utf8_chars(head).size)
 }
 
-pub proof fn printable_head_stays_in_line(head: [u8], text: [u8]) {
+pub proof fn printable_head_is_safe(head: [u8], text: [u8]) {
   require is_printable(head)
-  claim stays_in_line(head + text) == stays_in_line(text)
+  claim is_safe_to_show(head + text) == is_safe_to_show(text)
 
   printable_decodes_to_printable(head)
 }
 
-pub proof fn words_stay_in_line(line: [u8]) {
-  require is_utf8(line), stays_in_line(line)
-  claim all_stay_in_line(words_in(line))
+pub proof fn words_are_safe(line: [u8]) {
+  require is_utf8(line), is_safe_to_show(line)
+  claim are_safe_to_show(words_in(line))
 
   unicode.utf8_round_trips_text(line)
   words_keep_all_but_spaces(utf8_chars(line))
@@ -154,7 +154,7 @@ pub proof fn words_stay_in_line(line: [u8]) {
 proof fn words_keep_all_but_spaces(chars: [Int]) {
   require every n in chars { unicode.is_scalar_value(n) }
   decreases chars.size
-  claim all_stay_in_line(plainly_encoded(chars).word_list())
+  claim are_safe_to_show(spaced_utf8(chars).word_list())
     == every n in chars { is_white_space(n) or not is_line_ender(n) }
 
   if chars.find_where(n => is_white_space(n)) is some(at) {
@@ -163,7 +163,7 @@ proof fn words_keep_all_but_spaces(chars: [Int]) {
     words_keep_all_but_spaces(chars[at + 1..])
     prove chars == chars[..at] + [chars[at]] + chars[at + 1..]
   } else if not chars.is_empty() {
-    word = plainly_encoded(chars)
+    word = spaced_utf8(chars)
     prove word == unicode.utf8_of_chars(chars)
     encoding_adds_no_ascii(chars)
     unicode.utf8_round_trips_chars(chars)
@@ -174,13 +174,13 @@ proof fn words_keep_all_but_spaces(chars: [Int]) {
 proof fn first_word_is_alone(chars: [Int], start: Int) {
   require are_code_points(chars), is_first_word(chars, start, chars.size)
   decreases start
-  claim plainly_encoded(chars).word_list().size == if start < chars.size { 1 } else { 0 }
+  claim spaced_utf8(chars).word_list().size == if start < chars.size { 1 } else { 0 }
 
   if start > 0 {
     words_part_at_a_space(chars, 0)
     first_word_is_alone(chars[1..], start - 1)
   } else if not chars.is_empty() {
-    word = plainly_encoded(chars)
+    word = spaced_utf8(chars)
     prove word == unicode.utf8_of_chars(chars)
     encoding_adds_no_ascii(chars)
   }
@@ -188,17 +188,17 @@ proof fn first_word_is_alone(chars: [Int], start: Int) {
 
 proof fn words_part_at_a_space(chars: [Int], at: Int) {
   require 0 <= at < chars.size, is_white_space(chars[at])
-  claim plainly_encoded(chars).word_list()
-    == plainly_encoded(chars[..at]).word_list() + plainly_encoded(chars[at + 1..]).word_list()
+  claim spaced_utf8(chars).word_list()
+    == spaced_utf8(chars[..at]).word_list() + spaced_utf8(chars[at + 1..]).word_list()
 
   encodings_join(chars[..at + 1], chars[at + 1..])
   encodings_join(chars[..at], [chars[at]])
-  prove plainly_encoded([chars[at]]) == " "
+  prove spaced_utf8([chars[at]]) == " "
 }
 
 proof fn encodings_join(left: [Int], right: [Int]) {
   decreases right.size
-  claim plainly_encoded(left + right) == plainly_encoded(left) + plainly_encoded(right)
+  claim spaced_utf8(left + right) == spaced_utf8(left) + spaced_utf8(right)
 
   if not right.is_empty() { encodings_join(left, right[..right.size - 1]) }
 }

@@ -10,7 +10,7 @@ spec fn Pool.is_on_the_way_to(self, original: Pool) -> Bool {
 }
 
 spec fn Pool.has_opening(self) -> Bool {
-  words_of(wording.opening_lines(@reservoir.headroom)).is_prefix_of(@words())
+  words_by_line(wording.opening_lines(@reservoir.headroom)).is_prefix_of(@words())
     and @words()[0] == ["headroom", "{@reservoir.headroom}"]
 }
 
@@ -42,7 +42,7 @@ spec fn Pool.has_next_lines_of(self, original: Pool) -> Bool {
 
 spec fn Pool.could_write(self, entry: Entry, original: Pool) -> Bool {
   so_far = wording.lines_so_far(@history, @reservoir.headroom)
-  words_of(so_far + wording.entry_lines(wording.state_after(@history), entry))
+  words_by_line(so_far + wording.entry_lines(wording.state_after(@history), entry))
     .is_prefix_of(original.words())
 }
 
@@ -96,7 +96,7 @@ spec fn Pool.is_next_of(self, entry: Entry, original: Pool, given: [List<u8>]) -
 proof fn Pool.note_is_next(self, added: Note, original: Pool, given: [List<u8>]) {
   spec start = wording.lines_so_far(@history, @reservoir.headroom).size
 
-  require @is_on_the_way_to(original), words_of(given) == original.words()
+  require @is_on_the_way_to(original), words_by_line(given) == original.words()
   require original.history.get(@history.size) is some(:noted(_))
   require start <= given.size, added.is_read_from(given[start..])
 
@@ -126,7 +126,7 @@ proof fn Pool.no_entry_continues(self, at: Int) {
 proof fn note_is_read_whole(added: Note, original: Note, given: [List<u8>], written: [List<u8>]) {
   spec count = original.lines.size
 
-  require added.is_read_from(given), words_of(given) == words_of(written)
+  require added.is_read_from(given), words_by_line(given) == words_by_line(written)
   require wording.note_lines(original.lines).is_prefix_of(written)
   require count < written.size, not continues(words_in(written[count]))
 
@@ -138,8 +138,8 @@ proof fn note_is_read_whole(added: Note, original: Note, given: [List<u8>], writ
   // If either were longer, one line would both continue a note and follow its end.
   if added.lines.size < count { wording.note_line_splits(original.lines[added.lines.size]) }
   prove added.lines.size == count
-  prove every at in 0..count { lines.all_stay_in_line(words_in(written[at])) } by {
-    wording.note_line_stays_in_line(original.lines[at])
+  prove every at in 0..count { lines.are_safe_to_show(words_in(written[at])) } by {
+    wording.note_line_is_safe(original.lines[at])
   }
 }
 
@@ -149,7 +149,8 @@ proof fn alike_histories_agree(a: [Entry], b: [Entry], headroom: Headroom) {
   claim identical(cache_after(a), cache_after(b)) and results_in(a) == results_in(b)
   claim identical(tally_of(a), tally_of(b))
   claim wording.state_after(a) == wording.state_after(b)
-  claim words_of(wording.lines_so_far(a, headroom)) == words_of(wording.lines_so_far(b, headroom))
+  claim words_by_line(wording.lines_so_far(a, headroom))
+    == words_by_line(wording.lines_so_far(b, headroom))
   claim if notes_in(b).is_empty() { a == b }
 
   if not a.is_empty() {

@@ -32,41 +32,41 @@ pub proof fn takes_are_in_order(state: State, taken: [Digit], count: Int) {
 
 // No line of a transcript has a character that could end it.
 
-pub proof fn lines_stay_in_line(history: [Entry], reservoir: Reservoir) {
-  claim all_stay_in_line(lines_of(history, reservoir))
+pub proof fn lines_are_safe(history: [Entry], reservoir: Reservoir) {
+  claim are_safe_to_show(lines_of(history, reservoir))
 
-  entries_stay_in_line(history, reservoir.headroom)
+  entries_are_safe(history, reservoir.headroom)
 }
 
-proof fn entries_stay_in_line(history: [Entry], headroom: Int) {
-  claim all_stay_in_line(lines_so_far(history, headroom))
+proof fn entries_are_safe(history: [Entry], headroom: Int) {
+  claim are_safe_to_show(lines_so_far(history, headroom))
 
   if history.last() is some(last) {
     earlier = history[..history.size - 1]
-    entries_stay_in_line(earlier, headroom)
+    entries_are_safe(earlier, headroom)
     if last is :noted(note) {
       // A note's text has no such character, and its marks are printable.
-      prove every line in note.lines { stays_in_line(note_line(line)) } by {
-        note_line_stays_in_line(line)
+      prove every line in note.lines { is_safe_to_show(note_line(line)) } by {
+        note_line_is_safe(line)
       }
     } else {
-      plain_lines_stay_in_line(entry_lines(state_after(earlier), last))
+      ascii_lines_are_safe(entry_lines(state_after(earlier), last))
     }
   }
 }
 
-proof fn plain_lines_stay_in_line(lines: [List<u8>]) {
-  require are_plain(lines)
-  claim every line in lines { stays_in_line(line) } by { printable_head_stays_in_line(line, "") }
+proof fn ascii_lines_are_safe(lines: [List<u8>]) {
+  require are_ascii_lines(lines)
+  claim every line in lines { is_safe_to_show(line) } by { printable_head_is_safe(line, "") }
 }
 
-pub proof fn note_line_stays_in_line(line: Line) {
-  require stays_in_line(line.text)
-  claim stays_in_line(note_line(line)) and all_stay_in_line(words_in(note_line(line)))
+pub proof fn note_line_is_safe(line: Line) {
+  require is_safe_to_show(line.text)
+  claim is_safe_to_show(note_line(line)) and are_safe_to_show(words_in(note_line(line)))
 
   indent: [u8] = if line.lead is :start { "" } else { "  " }
   head = indent + mark_of(line.lead) + " "
-  printable_head_stays_in_line(head, line.text)
+  printable_head_is_safe(head, line.text)
 
   // A caller's release doesn't find by itself that the line is valid UTF-8.
   prove is_utf8(note_line(line)) by {
@@ -74,7 +74,7 @@ pub proof fn note_line_stays_in_line(line: Line) {
     utf8_join(head, line.text)
   }
 
-  words_stay_in_line(note_line(line))
+  words_are_safe(note_line(line))
 }
 
 // Splitting the lines that a replay goes by gives the words that they were made from.
@@ -109,8 +109,8 @@ pub proof fn heading_splits(entry: Entry) {
   if entry is :noted(note) {
     note_line_splits(note.lines[0])
   } else {
-    printable_is_plainly_spaced(heading(entry))
-    plain_heading_splits(entry)
+    printable_is_ordinarily_spaced(heading(entry))
+    ascii_heading_splits(entry)
   }
 }
 
@@ -123,7 +123,7 @@ pub proof fn note_line_splits(line: Line) {
   }
 }
 
-proof fn plain_heading_splits(entry: Entry) {
+proof fn ascii_heading_splits(entry: Entry) {
   require entry is not :noted(_)
   claim heading(entry).word_list() == heading_words(entry)
 
@@ -201,7 +201,7 @@ proof fn adding_numbers(line: [u8], numbers: [Int]) {
 pub proof fn opening_splits(headroom: Int) {
   claim words_in(opening_lines(headroom)[0]) == ["headroom", "{headroom}"]
 
-  printable_is_plainly_spaced(opening_lines(headroom)[0])
+  printable_is_ordinarily_spaced(opening_lines(headroom)[0])
   adding_a_word("headroom", "{headroom}")
 }
 
@@ -209,6 +209,6 @@ pub proof fn closing_splits(state: State, reservoir: Reservoir) {
   claim words_in(closing_line(state, reservoir)).first() is some(word) and word == "end"
 
   line = closing_line(state, reservoir)
-  printable_is_plainly_spaced(line)
+  printable_is_ordinarily_spaced(line)
   prove line.word_start(0) == 0 and line.word_end(1) == 3
 }
