@@ -11,7 +11,7 @@ pub module
 // claim reaches. So what `redone` or `odds_of` calls has `claim if` in its place, or a plain
 // `require` if it builds a value that has claims. test/release-each-call.sh and slow/ check both.
 
-part raffles, replay, proofs/replay
+part raffles, replay, replay/likeness, replay/reader, proofs/replay
 
 import big { Integer }
 import system
@@ -24,6 +24,8 @@ import ./note { Note, continues }
 import ./odds { Odds }
 import ./page { Page }
 import ./raffle { Raffle }
+import ./replay/faults
+import ./replay/headings { entry_fits, read_digits, read_headroom, read_int, read_request }
 import ./request { RecordedRequest, is_possible, position_of }
 import ./reservoir { Reservoir }
 import ./transcript
@@ -37,6 +39,8 @@ pub type Request = request.Request
 pub type BadRequest = request.BadRequest
 pub type BadRaffle = raffle.BadRaffle
 pub type BadNote = note.BadNote
+pub type BadTranscript = faults.BadTranscript
+pub type Fault = faults.Fault
 pub type Outcome = request.Outcome
 pub type Headroom = reservoir.Headroom
 pub type Figures = figures.Figures

@@ -1,0 +1,69 @@
+// Goes through the text that a replay was given, and compares it with what the writer puts.
+
+part of draws
+
+// The lines before `at` have been matched, word for word, with those that the writer put.
+type Reader { lines: List<Str>, at: Size, matched: ProofOnly<List<List<u8>>> }
+  claim @at <= @lines.size
+    and words_by_line(without_blanks(@lines[..@at])) == words_by_line(@matched)
+
+// Returns false if no other line is left.
+fn Reader.skip_blank_lines(edit self) -> Bool {
+  claim @lines == old @lines and @matched == old @matched
+  claim result == (@at < @lines.size) and result == (@matched.size < @expected().size)
+  claim if result {
+    ordinarily_spaced(@lines[@at]).word_list() == @expected()[@matched.size]
+      and not lines.is_blank(@lines[@at])
+  }
+
+  while @at < @lines.size and @lines[@at].is_blank() { @at += 1 }
+  proof filter_join(@lines[..@at], @lines[@at..], line => not lines.is_blank(line))
+
+  // Each line before this one is either blank or matched, so this one is the next that isn't blank.
+  prove without_blanks(@lines[..@at]).size == @matched.size
+  prove if @at < @lines.size { without_blanks(@lines)[@matched.size] == @lines[@at] }
+  @at < @lines.size
+}
+
+// Returns the next line that has any words, with ordinary spaces between them. Lines are converted
+// one at a time, so that a long text is never copied whole.
+fn Reader.peek(edit self) -> Text fails BadTranscript {
+  claim @lines == old @lines and @matched == old @matched
+  claim succeeds == (@matched.size < @expected().size)
+  claim if succeeds { result.word_list() == @expected()[@matched.size] }
+  claim if succeeds {
+    @at < @lines.size
+      and result == ordinarily_spaced(@lines[@at])
+      and not lines.is_blank(@lines[@at])
+  }
+
+  if not @skip_blank_lines() { fail @error(:cut_short) }
+  with_ordinary_spaces(@lines[@at])
+}
+
+// Returns the note that begins on the line that `peek` gave.
+fn Reader.peek_note(self) -> Note {
+  proved require @at < @lines.size and not lines.is_blank(@lines[@at])
+  proved require words_in(@lines[@at]).first() is some(word) and word == "note"
+  claim @matched.size <= without_blanks(@lines).size
+    and result.is_read_from(without_blanks(@lines)[@matched.size..])
+
+  Note.read(@lines[@at], @lines[@at + 1..])
+}
+
+Reader is Page {
+  spec fn written(self) -> [List<u8>] { @matched }
+  spec fn expected(self) -> [List<List<u8>>] { words_by_line(without_blanks(@lines)) }
+
+  fn put(edit self, line: Str) fails BadTranscript {
+    next = @peek()
+    if @lines[@at] != line and next.words().list() != with_ordinary_spaces(line).words().list() {
+      fail @error(:differs(line.trim()))
+    }
+
+    @at += 1
+    @matched = proof_only(@matched + [line])
+  }
+}
+
+fn Reader.error(self, take fault: Fault) -> BadTranscript { BadTranscript { line: @at + 1, fault } }
