@@ -137,15 +137,27 @@ pub fn Pool.draw(edit self, request: Request) -> Outcome fails NeedMore {
   claim if succeeds { is_possible(result, request.question) }
   claim if fails { @reservoir.whole_size() < request.odds.tickets.value() }
 
-  var draw = Draw { request: request.recorded(), attempts: @reservoir.draw(request.odds) }
-  outcome = draw.outcome()
-  if not draw.attempts.is_empty() {
-    draw.request = @cache.share(request)
-    @tally.add_draw(draw)
-    @history.push(:drew(draw))
-  }
+  :won(outcome) = @try_draw(request) else fail @need_for(request.odds)
+  outcome
+}
 
-  outcome else fail @need_for(request.odds)
+type DrawEnding =
+  | won(Outcome)
+  | rejected       // Each attempt was, until too few values were left for another.
+  | not_attempted  // There were too few from the start, so nothing has changed.
+
+fn Pool.try_draw(edit self, request: Request) -> DrawEnding {
+  attempts = @reservoir.draw(request.odds)
+  if attempts.is_empty() { return :not_attempted }
+  record_draw(Draw { request: @cache.share(request), attempts }, edit @history, edit @tally)
+}
+
+// This isn't a method, since a pool's claims don't hold until its draw has been recorded.
+fn record_draw(take draw: Draw, edit entries: List<Entry>, edit tally: Tally) -> DrawEnding {
+  outcome = draw.outcome()
+  tally.add_draw(draw)
+  entries.push(:drew(draw))
+  :won(outcome else return :rejected)
 }
 
 fn Pool.need_for(self, odds: Odds) -> NeedMore {

@@ -45,41 +45,34 @@ pub fn Pool.draw_places(edit self, number: Int, count: Int) -> List<Outcome>
     invariant @winners_of(number).size <= max(drawn, count)
     invariant if count <= drawn { identical(self, old self) }
 
-    @draw_place(number)
+    if @try_place(number) is not :won(_) { fail @need_for(@raffles[at].odds()) }
   }
 
   copy @raffles[at].winners[..count]
 }
 
-fn Pool.draw_place(edit self, number: Int) fails BadRaffle | NeedMore {
+fn Pool.try_place(edit self, number: Int) -> DrawEnding fails BadRaffle {
   spec drawn = (old self).winners_of(number).size
 
-  claim (fails BadRaffle(_)) == not (old self).has_places(number, drawn + 1)
-  claim if fails BadRaffle(_) {
-    identical(self, old self)
-  } else {
-    @has_tried_next_place(old self, number)
-  }
-
+  claim fails == not (old self).has_places(number, drawn + 1)
+  claim if fails { identical(self, old self) } else { @has_tried_next_place(old self, number) }
   claim @has_only_drawn_places(old self, number)
-  claim @winners_of(number).size == drawn + if succeeds { 1 } else { 0 }
-  claim if fails NeedMore(need) { @lacks_for_place(number, need) }
+  claim @winners_of(number).size == drawn + if succeeds and result is :won(_) { 1 } else { 0 }
+  claim if succeeds and result is not :won(_) {
+    @raffles[number - 1].next_odds() is some(odds)
+      and @reservoir.whole_size() < odds.tickets.value()
+  }
 
   at = @raffle_index(number)
   draw = Draw.of_place(at + 1, edit @raffles[at], edit @reservoir)
-  has_winner = draw.outcome() is not none
+  if draw.attempts.is_empty() { return :not_attempted }
 
   // These steps keep the search short, which matters since a caller's release may repeat it.
   prove @raffles[at].winners
     == (old @raffles)[at].winners + if draw.outcome() is some(winner) { [winner] } else { [] }
   prove results_in(@history + [:drew(draw)]) == results_in(@history) + @raffles[at].winners[drawn..]
 
-  if not draw.attempts.is_empty() {
-    @tally.add_draw(draw)
-    @history.push(:drew(draw))
-  }
-
-  if not has_winner { fail @need_for(@raffles[at].odds()) }
+  record_draw(draw, edit @history, edit @tally)
 }
 
 // Returns how many more digits of this base would give a raffle's next place its full headroom.

@@ -105,28 +105,26 @@ fn Pool.repeat(edit self, words: [Str], limit: Size) -> Entry fails Fault {
     }
   }
 
-  entries_before = @history.size
   match words {
     ["feed", "base", base, "digits", ..] => @feed(read_digits(base, words[4..]))
     ["open", "raffle", _, "on", ..] => {
       entrants = read_request(words[4..], limit)
       _ = @open_raffle(entrants) catch problem { fail :bad_raffle(problem) }
     }
-    // A draw that was rejected and ran short has an entry too.
     ["draw", "place", _, "of", "raffle", number] => {
       raffle = read_int(number)
-      @draw_place(raffle) catch failure {
-        if failure is BadRaffle(problem) { fail :bad_raffle(problem) }
-      }
+      check_attempted(@try_place(raffle) catch problem { fail :bad_raffle(problem) })
     }
-    ["draw", ..] => {
-      request = read_request(words[1..], limit)
-      _ = @draw(request) catch _ {}
-    }
+    ["draw", ..] => check_attempted(@try_draw(read_request(words[1..], limit)))
     else => fail :unreadable
   }
 
-  @history.get(entries_before) else fail :pool_too_small
+  @history[@history.size - 1]
+}
+
+// A transcript has a draw that was rejected and ran short, but not one that was never attempted.
+fn check_attempted(ending: DrawEnding) fails Fault {
+  if ending is :not_attempted { fail :pool_too_small }
 }
 
 fn Pool.repeat_note(edit self, take added: Note) -> Entry {
