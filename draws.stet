@@ -25,7 +25,7 @@ import ./odds { Odds }
 import ./page { Page }
 import ./raffle { Raffle }
 import ./replay/faults
-import ./replay/headings { entry_fits, read_digits, read_headroom, read_int, read_request }
+import ./replay/headings { Action, entry_fits, read_heading, read_headroom }
 import ./request { RecordedRequest, is_possible, position_of }
 import ./reservoir { Reservoir }
 import ./transcript

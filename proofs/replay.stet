@@ -2,6 +2,16 @@
 
 part of draws
 
+// If the lines are some pool's transcript, this replay has so far followed that pool.
+spec fn Pool.is_in_step(self, given: [List<u8>], limit: Int) -> Bool {
+  every original: Pool {
+    if original.is_source_of(given, limit) {
+      @is_on_the_way_to(original)
+        and if given == original.lines() { @history.is_prefix_of(original.history) }
+    }
+  }
+}
+
 // Whether a replay has so far done just what the original pool did, apart from its notes' spaces.
 spec fn Pool.is_on_the_way_to(self, original: Pool) -> Bool {
   @reservoir.headroom == original.reservoir.headroom
@@ -14,11 +24,35 @@ spec fn Pool.has_opening(self) -> Bool {
     and @words()[0] == ["headroom", "{@reservoir.headroom}"]
 }
 
-proof fn Pool.opening_comes_first(self) {
-  claim @has_opening()
+proof fn opening_comes_first() {
+  claim every pool: Pool { pool.has_opening() } by {
+    wording.entries_are_in_order(pool.history, pool.reservoir.headroom, 0)
+    wording.opening_splits(pool.reservoir.headroom)
+  }
+}
 
-  wording.entries_are_in_order(@history, @reservoir.headroom, 0)
-  wording.opening_splits(@reservoir.headroom)
+// Whichever pool wrote these lines, a replay that has kept in step with it can take the next step.
+proof fn Pool.can_stay_in_step(self, given: [List<u8>], limit: Int) {
+  spec start = wording.lines_so_far(@history, @reservoir.headroom).size
+
+  require @is_in_step(given, limit)
+
+  claim every original: Pool {
+    if original.is_source_of(given, limit) { @has_next_lines_of(original) }
+  } by {
+    @next_lines_follow(original)
+  }
+
+  claim every original: Pool, added: Note {
+    if original.is_source_of(given, limit)
+        and original.history.get(@history.size) is some(:noted(_))
+        and start <= given.size
+        and added.is_read_from(given[start..]) {
+      @is_next_of(:noted(added), original, given)
+    }
+  } by {
+    @note_is_next(added, original, given)
+  }
 }
 
 // Whether the original's transcript goes on with an entry that this pool can make, or else ends

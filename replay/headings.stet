@@ -4,10 +4,19 @@ import big { Integer }
 import system
 import ../digits { BadDigits, Digits }
 import ../history { Entry }
+import ../note { Note }
 import ../request { Question, RecordedRequest, Request }
 import ../reservoir { Headroom }
 import ../wording
 import ./faults { Fault }
+
+// What an entry says that the user did.
+pub type Action =
+  | feed(Digits)
+  | draw(Request)
+  | open_raffle(Request)
+  | draw_place(Int)  // This is the raffle's number.
+  | add_note(Note)
 
 pub fn read_headroom(words: [Str]) -> Headroom? {
   claim every headroom: Headroom {
@@ -18,7 +27,26 @@ pub fn read_headroom(words: [Str]) -> Headroom? {
   Headroom.of(try number.to_int())
 }
 
-pub fn read_digits(base: Str, values: [Str]) -> Digits fails Fault {
+// This can't read a note, whose words don't tell its spaces or its further lines.
+pub fn read_heading(words: [Str], limit: Size) -> Action fails Fault {
+  claim every entry: Entry {
+    if words == wording.heading_words(entry)
+        and entry is not :noted(_)
+        and entry_fits(entry, limit) {
+      succeeds and result.is_cause_of(entry)
+    }
+  }
+
+  match words {
+    ["feed", "base", base, "digits", ..] => :feed(read_digits(base, words[4..]))
+    ["open", "raffle", _, "on", ..] => :open_raffle(read_request(words[4..], limit))
+    ["draw", "place", _, "of", "raffle", number] => :draw_place(read_int(number))
+    ["draw", ..] => :draw(read_request(words[1..], limit))
+    else => fail :unreadable
+  }
+}
+
+fn read_digits(base: Str, values: [Str]) -> Digits fails Fault {
   claim every digits: Digits {
     if base == "{digits.base}" and values == wording.decimals(digits.values) {
       succeeds and result == digits
@@ -30,7 +58,7 @@ pub fn read_digits(base: Str, values: [Str]) -> Digits fails Fault {
   }
 }
 
-pub fn read_request(words: [Str], limit: Size) -> Request fails Fault {
+fn read_request(words: [Str], limit: Size) -> Request fails Fault {
   claim every recorded: RecordedRequest {
     if words == wording.question_word_list(recorded.question)
         and question_fits(recorded.question, limit) {
@@ -48,7 +76,7 @@ pub fn read_request(words: [Str], limit: Size) -> Request fails Fault {
   Request.of(question) catch problem { fail :bad_request(problem) }
 }
 
-pub fn read_int(word: Str) -> Int fails Fault {
+fn read_int(word: Str) -> Int fails Fault {
   claim every number: Int {
     if word == "{number}" { succeeds and result == number }
   }
@@ -66,6 +94,18 @@ fn read_integer(word: Str, limit: Size) -> Integer fails Fault {
 }
 
 // The claims are written in terms of these definitions.
+
+// Whether this is what the user did to make that entry.
+pub spec fn Action.is_cause_of(self, entry: Entry) -> Bool {
+  match self {
+    :feed(digits) => entry == :fed(digits)
+    :draw(request) => entry is :drew(draw) and draw.answers(request)
+    :open_raffle(entrants) => entry is :opened(_, recorded) and recorded == entrants.recorded()
+    :draw_place(number) =>
+      entry is :drew(draw) and draw.place is some(place) and place.raffle == number
+    :add_note(note) => entry == :noted(note)
+  }
+}
 
 pub spec fn entry_fits(entry: Entry, limit: Int) -> Bool {
   match entry {

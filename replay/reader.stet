@@ -7,6 +7,51 @@ type Reader { lines: List<Str>, at: Size, matched: ProofOnly<List<List<u8>>> }
   claim @at <= @lines.size
     and words_by_line(without_blanks(@lines[..@at])) == words_by_line(@matched)
 
+fn Reader.new(text: Str) -> Reader {
+  Reader { lines: text.lines(), at: 0, matched: proof_only([]) }
+}
+
+fn Reader.peek_headroom(edit self) -> Headroom fails BadTranscript {
+  read_headroom(@peek().words().list()) else fail @error(:unreadable)
+}
+
+// Returns what the next entry says was done, or none if the transcript's last line is next.
+fn Reader.peek_action(edit self, limit: Size) -> Action? fails BadTranscript {
+  spec given = without_blanks(old @lines)
+
+  claim @lines == old @lines and @matched == old @matched
+  claim if @expected().get(@matched.size) is some(words) and words.size > 0 {
+    if words[0] == "end" {
+      succeeds and result is none
+    } else if words[0] == "note" {
+      succeeds and result is some(:add_note(added)) and added.is_read_from(given[@matched.size..])
+    } else {
+      every entry: Entry {
+        if words == wording.heading_words(entry) and entry_fits(entry, limit) {
+          succeeds and result is some(action) and action.is_cause_of(entry)
+        }
+      }
+    }
+  }
+
+  line = @peek()
+  words = line.words().list()
+  match words {
+    ["end", ..] => none
+    ["note", ..] => :add_note(Note.read(@lines[@at], @lines[@at + 1..]))
+    else => read_heading(words, limit) catch fault { fail @error(fault) }
+  }
+}
+
+// Fails unless every line has been matched.
+fn Reader.finish(edit self) fails BadTranscript {
+  claim @lines == old @lines and @matched == old @matched
+  claim succeeds == (@expected() == words_by_line(@matched))
+
+  if @skip_blank_lines() { fail @error(:text_after_end) }
+  prove @lines[..@at] == @lines
+}
+
 // Returns false if no other line is left.
 fn Reader.skip_blank_lines(edit self) -> Bool {
   claim @lines == old @lines and @matched == old @matched
@@ -39,16 +84,6 @@ fn Reader.peek(edit self) -> Text fails BadTranscript {
 
   if not @skip_blank_lines() { fail @error(:cut_short) }
   with_ordinary_spaces(@lines[@at])
-}
-
-// Returns the note that begins on the line that `peek` gave.
-fn Reader.peek_note(self) -> Note {
-  proved require @at < @lines.size and not lines.is_blank(@lines[@at])
-  proved require words_in(@lines[@at]).first() is some(word) and word == "note"
-  claim @matched.size <= without_blanks(@lines).size
-    and result.is_read_from(without_blanks(@lines)[@matched.size..])
-
-  Note.read(@lines[@at], @lines[@at + 1..])
 }
 
 Reader is Page {
