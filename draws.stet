@@ -62,7 +62,7 @@ pub unique type Pool {
     and standing.reservoir == @reservoir
     and standing.raffles == @raffles
   claim identical(cache_after(@history), some(@cache))
-  claim identical(tally_of(@history), some(@tally)) and figures.counts(@tally.so_far, @history)
+  claim @tally.sums_up(@history)
 
   // Whatever is asked or fed, a raffle keeps its entrants and the places that have been drawn.
   claim every method { @keeps_places_of(old self) }
@@ -154,6 +154,10 @@ fn Pool.try_draw(edit self, request: Request) -> DrawEnding {
 
 // This isn't a method, since a pool's claims don't hold until its draw has been recorded.
 fn record_draw(take draw: Draw, edit entries: List<Entry>, edit tally: Tally) -> DrawEnding {
+  claim entries == old entries + [:drew(old draw)]
+  claim result == if (old draw).outcome() is some(winner) { :won(winner) } else { :rejected }
+  claim if (old tally).sums_up(old entries) { tally.sums_up(entries) }
+
   outcome = draw.outcome()
   tally.add_draw(draw)
   entries.push(:drew(draw))

@@ -110,6 +110,10 @@ fn excess_over(larger: Integer, smaller: Integer, shift: Size) -> F64 {
 
 // The claims are written in terms of these definitions.
 
+pub spec fn Tally.sums_up(self, history: [Entry]) -> Bool {
+  identical(tally_of(history), some(self)) and counts(@so_far, history)
+}
+
 pub spec fn tally_of(history: [Entry]) -> Tally? {
   last = history.last() else return Tally.new()
   earlier = try tally_of(history[..history.size - 1])
