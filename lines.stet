@@ -28,8 +28,7 @@ pub fn ends_a_line(symbol: Char) -> Bool {
 }
 
 // Returns the rest of a line, after its first word and the one space that follows that, with a
-// space for each character that could end a line. Unless that was white space, the words then
-// differ, so a replay refuses the line.
+// space for each character that could end a line.
 pub fn after_first_word(line: Str) -> Text {
   claim has_no_cr_or_lf(result) and is_safe_to_show(result)
   claim if not words_in(line).is_empty() and are_safe_to_show(words_in(line)) {

@@ -1,12 +1,17 @@
 // Reads a transcript back. Only its headroom, digits, requests, raffles and notes are trusted. The
 // rest is worked out again, and has to match.
+//
+// For each entry, the reader says what the user did, and a new pool does that again. The writer
+// then puts that pool's lines to the reader, which refuses the first one whose words differ.
 
 part of draws
 
 // Makes a transcript's draws again, and checks each line of its working. It returns the pool as it
 // stood at the end, with its results, figures, raffles and notes, and ready for more draws. Blank
-// lines and the kind and amount of white space within a line don't matter, except that a note's
-// text keeps the spaces that it has here, apart from any that could end a line.
+// lines and the kind and amount of white space within a line don't matter.
+//
+// A note keeps the spaces that it has in this text, except that one which could end a line becomes
+// an ordinary space. A note's line that has any other control character is refused.
 //
 // Time and memory grow with the text's length times that of the longest number in its requests. So
 // for a stranger's text, pass the most characters that such a number may have.
