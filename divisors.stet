@@ -1,6 +1,6 @@
-// Common divisors, and what the proofs about lowest terms need to know about them.
+// Division and common divisors, and what the proofs about lowest terms need to know about them.
 
-import big { Integer }
+import big { Division, Integer }
 
 // The library's gcd is many times faster than Euclid's on long numbers, but it isn't proved.
 pub fn greatest_common_divisor(a: Integer, b: Integer) -> Integer {
@@ -38,6 +38,15 @@ fn euclid(a: Int, b: Int) -> Int {
   }
 
   divisor
+}
+
+pub fn divide(number: Integer, divisor: Integer) -> Division {
+  claim if number.value() >= 0 and divisor.value() >= 1 {
+    result.quotient.value() == number.value() / divisor.value()
+      and result.remainder.value() == number.value() % divisor.value()
+  }
+
+  number.div_rem_floor(divisor) else panic("the divisor is at least 1")
 }
 
 // The library's gcd isn't proved, so what the odds rely on is checked here.

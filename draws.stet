@@ -11,7 +11,7 @@ pub module
 // claim reaches. So what `redone` or `odds_of` calls has `claim if` in its place, or a plain
 // `require` if it builds a value that has claims. test/release-each-call.sh and slow/ check both.
 
-part raffles, replay, replay/likeness, replay/reader, proofs/replay
+part pool_raffles, replay, replay/likeness, replay/reader, proofs/replay
 
 import big { Integer }
 import system

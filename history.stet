@@ -1,4 +1,4 @@
-// The record of what a pool has done, from which its results, figures and transcript are made.
+// The record of what a pool has done, from which its results, notes and transcript are made.
 
 import big { Integer }
 import ./digits { Digits }

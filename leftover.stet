@@ -4,6 +4,7 @@
 
 import big { Division, Integer }
 import ./digits { Digit }
+import ./divisors { divide }
 import ./odds { Block, Odds }
 
 // One of `size` equally likely values.
@@ -53,15 +54,6 @@ pub fn Leftover.cut(self, odds: Odds) -> Cut {
   block = odds.block_of(ticket)
   kept = Leftover { value: @value.sub(share.mul(block.first)), size: share.mul(block.count) }
   Cut { share, spare, winner: block, kept }
-}
-
-pub fn divide(number: Integer, divisor: Integer) -> Division {
-  claim if number.value() >= 0 and divisor.value() >= 1 {
-    result.quotient.value() == number.value() / divisor.value()
-      and result.remainder.value() == number.value() % divisor.value()
-  }
-
-  number.div_rem_floor(divisor) else panic("the divisor is at least 1")
 }
 
 pub spec fn is_cut(cut: Cut, value: Int, size: Int, odds: Odds) -> Bool {

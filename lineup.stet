@@ -7,8 +7,7 @@
 part proofs/lineup
 
 import big { Integer }
-import ./divisors { checked_gcd, divides, divisors_carry_over, gcd_is_greatest, is_gcd }
-import ./leftover { divide }
+import ./divisors { checked_gcd, divide, divides, divisors_carry_over, gcd_is_greatest, is_gcd }
 
 pub type Lineup {
   pub readonly count: Integer,   // This includes those whose weight is 0.

@@ -6,7 +6,8 @@
 
 import big { Integer }
 import ./digits { Digit, Digits }
-import ./leftover { Cut, Leftover, divide }
+import ./divisors { divide }
+import ./leftover { Cut, Leftover }
 import ./odds { Block, Odds }
 
 // How many values a draw would like for each of its tickets. An attempt that has that many is

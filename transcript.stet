@@ -5,8 +5,9 @@
 
 import big { Integer }
 import ./digits { Digit }
+import ./divisors { divide }
 import ./history { Draw, Entry }
-import ./leftover { Cut, Leftover, divide }
+import ./leftover { Cut, Leftover }
 import ./note { Note }
 import ./odds { Block }
 import ./page { Page, Sheet, has_put }

@@ -1,4 +1,4 @@
-// A pool's raffles, which pick several different winners from the same entrants.
+// The calls that open, draw and read a pool's raffles. One raffle's own rules are in raffle.stet.
 
 part of draws
 
