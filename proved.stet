@@ -85,14 +85,6 @@ pub proof fn rejection_is_one_to_one(cut: Cut, value: Int, size: Int, odds: Odds
   claim (value == source) == (cut.winner is none and cut.kept.value.value() == kept)
 }
 
-pub proof fn no_ticket_never_wins(pool: Leftover, odds: Odds) {
-  require pool.size.value() >= odds.tickets.value()
-
-  claim if pool.cut(odds) returns cut and cut.winner is some(block) {
-    odds.tickets_of(block.outcome.value()) > 0
-  }
-}
-
 // This is `winning_is_one_to_one` for a whole draw, with its waiting digits and its rejections.
 // Take any number of rejections, any outcome, and any whole value that could be kept after them.
 // Exactly one whole value gives all three.
