@@ -67,7 +67,7 @@ pub fn Writer.entry<P: Page>(edit self, entry: Entry, edit page: P) fails P.Fail
   claim if succeeds { @state() == wording.after_entry((old self).state(), entry) }
 
   match entry {
-    :fed(digits) => page.put("feed base {digits.base} digits{listed_ints(digits.values)}")
+    :fed(digits) => page.put("feed base {digits.base} digits{listed(digits.values)}")
     :drew(draw) => @draw(draw, edit page)
     :opened(number, entrants) => write_raffle(number, entrants.question, edit page)
     :noted(note) => write_note(note, edit page)
@@ -238,20 +238,27 @@ fn holder_text(draw: Draw, block: Block) -> Text {
 }
 
 // Puts a space before each number.
-fn listed(numbers: [Integer]) -> Text {
-  claim result == wording.spaced(numbers.map(number => number.value()))
+fn listed<Number: Shown + Whole>(numbers: [Number]) -> Text {
+  claim result == wording.spaced(numbers.map(number => number.exact()))
 
   var text = ""
   for number in numbers { text.add(" {number}") }
   text
 }
 
-fn listed_ints(numbers: [Int]) -> Text {
-  claim result == wording.spaced(numbers)
+// The claims are written in terms of these definitions.
 
-  var text = ""
-  for number in numbers { text.add(" {number}") }
-  text
+// Lets one claim cover both Ints and Integers.
+trait Whole {
+  spec exact(self) -> Int
+}
+
+Int is Whole {
+  spec fn exact(self) -> Int { self }
+}
+
+Integer is Whole {
+  spec fn exact(self) -> Int { @value() }
 }
 
 pub spec fn Writer.state(self) -> State {
