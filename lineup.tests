@@ -1,6 +1,5 @@
 import random
-
-fn small(number: Integer) -> Int { number.to_int() else panic("too large for this test") }
+import /test/support/shorthands { small }
 
 fn weighted(weights: [Int]) -> Frozen<Lineup> {
   Lineup.weighted(weights.map(weight => Integer.from_int(weight)))

@@ -1,4 +1,5 @@
 import big { Integer }
+import /test/support/shorthands { small }
 
 // Lists the outcome that holds each ticket.
 fn holders(odds: Odds) -> List<Int> {
@@ -6,8 +7,6 @@ fn holders(odds: Odds) -> List<Int> {
     small(odds.block_of(Integer.from_int(ticket)).outcome)
   })
 }
-
-fn small(number: Integer) -> Int { number.to_int() else panic("too large for this test") }
 
 fn weighted(weights: [Int]) -> Odds {
   require weights.all(weight => weight >= 0), weights.any(weight => weight > 0)

@@ -1,7 +1,7 @@
 // Asks for each of many lists a second time, which mustn't keep any more of them.
 
 import draws { Pool, Request }
-import ./support/rolls { rolled }
+import ./support/shorthands { pool_with, six_rolls }
 import ./support/usage { megabyte, peak_memory }
 
 fn ask_for_each_list(edit pool: Pool) {
@@ -11,8 +11,7 @@ fn ask_for_each_list(edit pool: Pool) {
 }
 
 fn main() {
-  var pool = Pool.new()
-  pool.feed(rolled(1000))
+  var pool = pool_with(six_rolls(1000))
   ask_for_each_list(edit pool)
   once = peak_memory()
   ask_for_each_list(edit pool)

@@ -1,6 +1,7 @@
 // Writes and replays many notes, and some long ones. Each job has to take under 10 seconds.
 
-import draws { Digits, Pool }
+import draws { Pool }
+import ./support/shorthands { pool_with, six_rolls }
 import ./support/usage { check_time, cpu_time }
 
 fn check_replay(pool: Pool, job: Str, start: Duration) {
@@ -17,12 +18,11 @@ fn check_replay(pool: Pool, job: Str, start: Duration) {
 
 fn check_many_notes() {
   start = cpu_time()
-  rolls = List.filled_by(60_000, at => [3, 1, 4, 6, 2, 5][at % 6])
-  var pool = Pool.new()
-  pool.feed(Digits.dice(6, rolls))
-  for at, roll in rolls {
+  rolls = six_rolls(10_000)
+  var pool = pool_with(rolls)
+  for at, digit in rolls.values {
     pool.add_note("Roll {at + 1}")
-    if pool.range(1, 6) != roll { panic("a result isn't the roll that was fed") }
+    if pool.range(1, 6) != digit + 1 { panic("a result isn't the roll that was fed") }
   }
 
   notes = pool.notes()

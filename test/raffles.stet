@@ -1,13 +1,12 @@
 // Draws and replays large raffles, each of which has to take under 10 seconds.
 
 import draws { Digits, Outcome, Pool, Request }
-import ./support/rolls { rolled }
+import ./support/shorthands { pool_with, shown, six_rolls }
 import ./support/usage { check_time, cpu_time }
 
 fn after_drawing(digits: Digits, entrants: Request, count: Int) -> Pool {
   start = cpu_time()
-  var pool = Pool.new()
-  pool.feed(digits)
+  var pool = pool_with(digits)
   winners = pool.draw_places(pool.open_raffle(entrants), count)
   text = pool.transcript()
   check_time("drawing {count} places", start)
@@ -21,17 +20,17 @@ fn after_drawing(digits: Digits, entrants: Request, count: Int) -> Pool {
 }
 
 fn check_winners(winners: [Outcome], expected: Str) {
-  if winners.map(winner => "{winner}").join(", ") != expected { panic("the wrong entrants won") }
+  if shown(winners) != expected { panic("the wrong entrants won") }
 }
 
 fn main() {
   weights = List.filled_by(50_000, at => at % 20 + 1)
-  prizes = after_drawing(rolled(1100), Request.choice(weights), 1000)
+  prizes = after_drawing(six_rolls(1100), Request.choice(weights), 1000)
   check_winners(prizes.winners(1)[..3], "option 17569, option 43159, option 23630")
   check_winners(prizes.winners(1)[999..], "option 10556")
   if prizes.transcript().size >= 2_000_000 { panic("the transcript is too long") }
 
-  shuffle = after_drawing(rolled(46_000), Request.range(1, 50_000), 50_000)
+  shuffle = after_drawing(six_rolls(46_000), Request.range(1, 50_000), 50_000)
   check_winners(shuffle.winners(1)[..3], "17566, 5436, 48842")
   check_winners(shuffle.winners(1)[49_997..], "3791, 39768, 23225")
   if shuffle.figures().digits_waiting != 1963 { panic("the shuffle took the wrong digits") }

@@ -1,13 +1,12 @@
 // Reads the figures before each of many draws, and in pools that have grown in each possible way.
 
 import draws { Digits, Figures, Pool, Request }
-import ./support/rolls { rolled }
+import ./support/shorthands { pool_with, six_rolls }
 import ./support/usage { check_time, cpu_time }
 
 fn read_and_draw(times: Size, sides: Int) -> (List<Int>, Figures) {
   start = cpu_time()
-  var pool = Pool.new(), results = List<Int>()
-  pool.feed(rolled(times))
+  var pool = pool_with(six_rolls(times)), results = List<Int>()
   for done in 0..60_000 {
     if pool.figures().results != done { panic("the figures are out of date") }
     results.push(pool.range(1, sides))
@@ -28,7 +27,7 @@ fn check_twenty_sides() {
 
 fn check_six_sides() {
   (results, figures) = read_and_draw(10_000, 6)
-  if results != rolled(10_000).values.map(digit => digit + 1) { panic("the rolls differ") }
+  if results != six_rolls(10_000).values.map(digit => digit + 1) { panic("the rolls differ") }
   if figures.digits_waiting != 0 or figures.bits_lost != 0.0 or figures.bits_left != 0.0 {
     panic("something was lost or left")
   }
@@ -39,7 +38,7 @@ type Growth = one_feed | feeds_of_many_bases | results | rejections | raffles | 
 fn grown(growth: Growth, size: Size) -> Pool {
   var pool = Pool.new(headroom: 1)
   match growth {
-    :one_feed => pool.feed(rolled(size))
+    :one_feed => pool.feed(six_rolls(size))
     :feeds_of_many_bases => for extra in 0..size { pool.feed(Digits.of(2 + extra, [1])) }
     :results => for _ in 0..size { _ = pool.range(1, 1) }
     :rejections => {
@@ -48,7 +47,7 @@ fn grown(growth: Growth, size: Size) -> Pool {
     }
     :raffles => for _ in 0..size { _ = pool.open_raffle(Request.range(1, 2)) }
     :places => {
-      pool.feed(rolled(2 * size))
+      pool.feed(six_rolls(2 * size))
       _ = pool.draw_places(pool.open_raffle(Request.range(1, size)), size)
     }
     :notes => for _ in 0..size { pool.add_note("A note") }

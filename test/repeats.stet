@@ -1,12 +1,12 @@
 // Chooses a thousand times from 10,000 weights, and checks the memory of that and of its replay.
 
-import draws { Digits, Pool }
+import draws { Pool }
+import ./support/shorthands { pool_with, six_rolls }
 import ./support/usage { megabyte, peak_memory }
 
 // Takes turns between two lists of weights. It checks the first three options, and the last.
 fn after_choosing(lists: [List<Int>], expected: [Int]) -> Pool {
-  var pool = Pool.new(), options = List<Int>()
-  pool.feed(Digits.dice(6, List.filled_by(6000, at => [3, 1, 4, 6, 2, 5][at % 6])))
+  var pool = pool_with(six_rolls(1000)), options = List<Int>()
   for turn in 0..1000 { options.push(pool.choose(lists[turn % 2])) }
   if options[..3] + options[999..] != expected { panic("the wrong options were chosen") }
   pool

@@ -1,17 +1,11 @@
 // Uses a prepared request many times, in a pool that has already seen its million weights.
 
 import draws { Outcome, Pool, Request }
-import ./support/rolls { rolled }
+import ./support/shorthands { pool_with, shown, six_rolls }
 import ./support/usage { check_time, cpu_time }
 
-fn fed_pool() -> Pool {
-  var pool = Pool.new()
-  pool.feed(rolled(250_000))
-  pool
-}
-
 fn check(pool: Pool, outcomes: [Outcome], expected: Str, waiting: Int) {
-  if outcomes.map(outcome => "{outcome}").join(", ") != expected { panic("the wrong options won") }
+  if shown(outcomes) != expected { panic("the wrong options won") }
   if pool.figures().digits_waiting != waiting { panic("the draws took the wrong digits") }
 }
 
@@ -24,7 +18,7 @@ fn keep_drawing(edit pool: Pool, request: Request) {
 
 fn draw_after_choosing(weights: [Int]) {
   start = cpu_time()
-  var pool = fed_pool()
+  var pool = pool_with(six_rolls(250_000))
   _ = pool.choose(weights)
   keep_drawing(edit pool, Request.choice(weights))
   check_time("drawing after a choice", start)
@@ -33,7 +27,7 @@ fn draw_after_choosing(weights: [Int]) {
 fn draw_after_replaying(weights: [Int]) {
   start = cpu_time()
   request = Request.choice(weights)
-  var pool = fed_pool()
+  var pool = pool_with(six_rolls(250_000))
   _ = pool.draw(request)
   var again = draws.replay(pool.transcript())
   keep_drawing(edit again, request)
@@ -42,7 +36,7 @@ fn draw_after_replaying(weights: [Int]) {
 
 fn open_raffles_after_choosing(weights: [Int]) {
   start = cpu_time()
-  var pool = fed_pool()
+  var pool = pool_with(six_rolls(250_000))
   _ = pool.choose(weights)
   request = Request.choice(weights)
   for _ in 0..10_000 { _ = pool.draw_places(pool.open_raffle(request), 1) }

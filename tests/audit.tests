@@ -3,7 +3,7 @@
 
 import big { Integer }
 import draws { Headroom, Pool }
-import ./sessions { Step }
+import ./support/sessions { Step }
 
 const zero = Integer.from_int(0)
 const one = Integer.from_int(1)

@@ -1,7 +1,8 @@
 import big { Integer }
 import draws { Digits, Headroom, Pool, Request }
 import random
-import ./sessions { Step }
+import /test/support/shorthands { dice, pool_with }
+import ./support/sessions { Step }
 
 fn is_near(a: F64, b: F64) -> Bool { (a - b).abs() <= 1e-12 * max(a, b) }
 
@@ -35,13 +36,12 @@ test "a rejection and a result are each charged what they cost" {
 }
 
 test "a long shot needs a large pool, and spends hardly any of it" {
-  var pool = Pool.new()
-  pool.feed(Digits.dice(6, [3, 1, 4, 6, 2, 5, 3, 1, 4, 6, 2, 5, 3, 1, 4]))
+  var pool = pool_with(dice([3, 1, 4, 6, 2, 5, 3, 1, 4, 6, 2, 5, 3, 1, 4]))
   expect pool.flip(1, 1_000_000_000_000) fails draws.NeedMore(need)
     and "{need.size} of {need.needed}" == "470184984576 of 1000000000000"
     and need.digits(6) == 1
 
-  pool.feed(Digits.dice(6, [6]))
+  pool.feed(dice([6]))
   expect not pool.flip(1, 1_000_000_000_000)
   expect "{pool.figures()}"
     == "41.359 bits fed = 0.000 delivered + 0.496 lost + 40.863 left, 0.00% efficient"

@@ -1,26 +1,15 @@
-import draws { BadNote, Digits, Headroom, NeedMore, Outcome, Pool, Request }
+import draws { BadNote, Digits, Headroom, NeedMore, Pool, Request }
 import unicode
-import ./pasted { spaces }
-import ./replay { refusal }
-import ./sessions { Step }
+import /test/support/shorthands { dice, pool_with, shown }
+import ./support/replaying { readme_pool, refusal, spaces }
+import ./support/sessions { Step }
 
-fn shown(outcomes: [Outcome]) -> Text { outcomes.map(outcome => "{outcome}").join(", ") }
-
-// Makes README.md's first example, with some notes before its feeds and some before its draws.
-fn example(before_feeds: [Text], before_draws: [Text]) -> Pool {
-  var pool = Pool.new()
-  for text in before_feeds { pool.add_note(text) }
-  pool.feed(Digits.dice(6, [3, 1, 4, 6]))
-  pool.feed(Digits.spelled("HT", "HTT"))
-  for text in before_draws { pool.add_note(text) }
-  expect pool.range(1, 20) == 8 and pool.choose([1, 4, 3]) == 0 and pool.flip(3, 4)
-  pool
+fn spring_fair() -> Pool {
+  readme_pool(["Spring fair"], ["Door prize, permit 20270108"])
 }
 
-fn spring_fair() -> Pool { example(["Spring fair"], ["Door prize, permit 20270108"]) }
-
 test "notes are shown where they were added, and change nothing else" {
-  (pool, plain) = (spring_fair(), example([], []))
+  (pool, plain) = (spring_fair(), readme_pool())
   expect pool.figures() == plain.figures()
   expect pool.transcript()
     == plain.transcript()
@@ -74,7 +63,7 @@ test "a raffle that's paused keeps its notes, and its replay takes more" {
 }
 
 test "each further line of a note is written behind a mark" {
-  expect example(["Prizes:\n\n 1.  Vélo\u{a0}! \r\n2. Hat\rend"], [])
+  expect readme_pool(["Prizes:\n\n 1.  Vélo\u{a0}! \r\n2. Hat\rend"], [])
     .transcript()
     .contains(
       "\n\nnote Prizes:\n  | \n  |  1.  Vélo\u{a0}! \n  crlf| 2. Hat\n  cr| end\n\nfeed base 6"
@@ -101,10 +90,10 @@ const awkward: List<Text> = [
 ]
 
 test "an awkward note comes back exactly, and never passes for working" {
-  plain = example([], [])
+  plain = readme_pool()
   start = each(awkward)
   for text in [start] + awkward.map(end => start + end) {
-    pool = example([text], [text, text])
+    pool = readme_pool([text], [text, text])
     again = draws.replay(pool.transcript(), max_number_length: 2)
     expect pool.notes() == [text, text, text] and again.notes() == pool.notes()
     expect again.transcript() == pool.transcript() and again.figures() == plain.figures()
@@ -113,12 +102,12 @@ test "an awkward note comes back exactly, and never passes for working" {
 
 test "notes come back exactly if a transcript's line endings or blank lines change" {
   (written, mailed) = each(("\n", "\r\n"), ("\n\n", "\n"), ("\n", "\n\u{a0}\n"))
-  text = example(awkward, []).transcript()
+  text = readme_pool(awkward, []).transcript()
   expect draws.replay(text.replace(written, mailed)).notes() == awkward
 }
 
 fn expect_same_verdicts(respace: fn(Str) -> Text) {
-  pool = example(awkward, awkward)
+  pool = readme_pool(awkward, awkward)
   again = draws.replay(respace(pool.transcript()))
   expect again.results() == pool.results() and again.figures() == pool.figures()
   expect again.notes().map(text => unicode.words(text).join(" "))
@@ -141,7 +130,7 @@ test "nor does losing every space that isn't needed" {
 }
 
 test "a replayed note has the spaces that it was given" {
-  pasted = example([" Spring fair\nto day"], []).transcript().replace(" ", "\u{a0}")
+  pasted = readme_pool([" Spring fair\nto day"], []).transcript().replace(" ", "\u{a0}")
   expect draws.replay(pasted).notes() == ["\u{a0}Spring\u{a0}fair\nto\u{a0}day"]
 }
 
@@ -195,16 +184,14 @@ test "notes change nothing in any session" (headroom: Headroom, stages: List<(Li
 }
 
 fn after_note(text: Str) -> Pool {
-  var pool = Pool.new()
-  pool.feed(Digits.dice(6, [3, 1, 4, 6]))
+  var pool = pool_with(dice([3, 1, 4, 6]))
   expect pool.range(1, 20) == 8
   pool.add_note(text)
   pool
 }
 
 test "a pool's whole transcript can be a note in it" {
-  var pool = Pool.new()
-  pool.feed(Digits.dice(6, [3, 1, 4, 6]))
+  var pool = pool_with(dice([3, 1, 4, 6]))
   _ = pool.range(1, 20)
   note = pool.transcript()
   pool.add_note(note)

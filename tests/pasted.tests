@@ -1,23 +1,17 @@
 // Replays transcripts whose spaces were changed on the way, as they are by a web page.
 
-import draws { Digits, Headroom, Pool }
+import draws { Headroom }
 import random
-import ./replay { refusal }
-import ./sessions { Step }
+import /test/support/shorthands { shown }
+import ./support/replaying { readme_pool, refusal, spaces }
+import ./support/sessions { Step }
 
-// Returns the transcript of README.md's example.
-fn example() -> Text {
-  var pool = Pool.new()
-  pool.feed(Digits.dice(6, [3, 1, 4, 6]))
-  pool.feed(Digits.spelled("HT", "HTT"))
-  _ = (pool.range(1, 20), pool.choose([1, 4, 3]), pool.flip(3, 4))
-  pool.transcript()
-}
+fn example() -> Text { readme_pool().transcript() }
 
 test "a transcript with no-break spaces replays, and is written with ordinary ones" {
   (ordinary, pasted) = each(("\n  ", "\n\u{a0}\u{a0}"), (" ", "\u{a0}"), (" ", "\u{202f}"))
   pool = draws.replay(example().replace(ordinary, pasted))
-  expect pool.results().map(outcome => "{outcome}") == ["8", "option 0", "heads"]
+  expect shown(pool.results()) == "8, option 0, heads"
   expect pool.transcript() == example()
 }
 
@@ -31,11 +25,6 @@ test "a no-break space splits a number in two" {
     example().replace("deal: size 10368", "deal: size 10\u{a0}368")
   ) fails draws.BadTranscript { line: 20, fault: :differs(_) }
 }
-
-// This is all of Unicode's white space but the line feed, which ends a line.
-pub const spaces: Text =
-  "\t\u{b}\u{c}\r \u{85}\u{a0}\u{1680}\u{2028}\u{2029}\u{202f}\u{205f}\u{3000}"
-    + "\u{2000}\u{2001}\u{2002}\u{2003}\u{2004}\u{2005}\u{2006}\u{2007}\u{2008}\u{2009}\u{200a}"
 
 // Returns the replayed pool's transcript, or else where and why the text was refused.
 fn verdict(text: Str) -> Text {

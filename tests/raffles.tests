@@ -1,14 +1,8 @@
 import big { Integer }
-import draws { BadRaffle, BadRequest, Digits, Headroom, Outcome, Pool, Request }
-import ./replay { refusal }
-import ./sessions { Step }
-
-// Feeds the rolls 3 1 4 6 2 5, this many times.
-fn rolled(times: Size) -> Pool {
-  var pool = Pool.new()
-  pool.feed(Digits.dice(6, List.filled_by(6 * times, at => [3, 1, 4, 6, 2, 5][at % 6])))
-  pool
-}
+import draws { BadRaffle, BadRequest, Digits, Headroom, Pool, Request }
+import /test/support/shorthands { dice, pool_with, shown, six_rolls }
+import ./support/replaying { refusal }
+import ./support/sessions { Step }
 
 fn open_on_list(edit pool: Pool, weights: [Int]) -> Size {
   pool.open_raffle(Request.choice(weights))
@@ -17,8 +11,6 @@ fn open_on_list(edit pool: Pool, weights: [Int]) -> Size {
 fn open_on_range(edit pool: Pool, low: Int, high: Int) -> Size {
   pool.open_raffle(Request.range(low, high))
 }
-
-fn shown(outcomes: [Outcome]) -> Text { outcomes.map(outcome => "{outcome}").join(", ") }
 
 // Asks for places that the pool is too small for, and returns what it says that it has.
 fn shortfall(edit pool: Pool, raffle: Int, count: Int) -> Text {
@@ -40,24 +32,24 @@ fn expect_same_raffles(pool: Pool, again: Pool) {
 fn expect_replays(pool: Pool) { expect_same_raffles(pool, draws.replay(pool.transcript())) }
 
 test "raffles are numbered from 1, and opening one takes no digits" {
-  var pool = rolled(1)
+  var pool = pool_with(six_rolls(1))
   (list, range) = (Request.choice([10, 0, 4]), Request.range(-2, 7))
   expect [pool.open_raffle(list), pool.open_raffle(range), pool.open_raffle(list)] == [1, 2, 3]
   expect pool.entrants(2) == range.question.value and pool.entrants(3) == list.question.value
-  expect pool.figures() == rolled(1).figures()
+  expect pool.figures() == pool_with(six_rolls(1)).figures()
   expect pool.transcript().lines().filter_map(line => line.strip_prefix("open raffle "))
     == ["1 on choice 10 0 4", "2 on range -2 to 7", "3 on choice 10 0 4"]
   expect_replays(pool)
 }
 
 test "a raffle that's refused changes nothing, and uses up no number" {
-  var pool = rolled(1)
+  var pool = pool_with(six_rolls(1))
   expect open_on_list(edit pool, [0, 0]) fails BadRequest.no_positive_weight
   expect open_on_list(edit pool, [1, -1]) fails BadRequest.negative_weight(1)
   expect open_on_range(edit pool, 5, 4) fails BadRequest.empty_range
   expect pool.open_raffle(Request.flip(1, 2)) fails BadRaffle.flip_has_no_entrants
   expect pool.entrants(each(Int.min_value(), 0, 1)) fails :unknown_raffle(_)
-  expect pool.transcript() == rolled(1).transcript()
+  expect pool.transcript() == pool_with(six_rolls(1)).transcript()
   expect pool.open_raffle(Request.range(4, 5)) == 1
 }
 
@@ -87,8 +79,7 @@ test "a replay's limit covers a raffle's numbers, even if no place is drawn" {
 }
 
 test "places are drawn among those who are left, and then stand" {
-  var pool = Pool.new()
-  pool.feed(Digits.dice(6, [3, 1, 4, 6]))
+  var pool = pool_with(dice([3, 1, 4, 6]))
   pool.feed(Digits.spelled("HT", "HTT"))
   raffle = open_on_list(edit pool, [1, 4, 3, 0, 2])
   opened = pool.transcript()
@@ -133,12 +124,11 @@ test "after running short, the same request carries on in lowest terms" {
 }
 
 test "a rejected place keeps its remainder, and each place is one result" {
-  var pool = Pool.new()
-  pool.feed(Digits.dice(6, [6]))
+  var pool = pool_with(dice([6]))
   raffle = open_on_range(edit pool, 1, 4)
   expect shortfall(edit pool, raffle, 4) == "2 of 4"
   expect_replays(pool)
-  pool.feed(Digits.dice(6, [2, 5]))
+  pool.feed(dice([2, 5]))
   expect shown(pool.draw_places(raffle, 4)) == "3, 2, 4, 1"
   expect pool.results() == pool.winners(raffle)
   expect pool.transcript().contains("\nend with 4 results, value 1, size 3 and")
@@ -157,11 +147,11 @@ test "the same rolls give other winners with another headroom, or if they're fed
   )
 
   var pool = Pool.new(headroom)
-  pool.feed(Digits.dice(6, rolls[..fed_first]))
+  pool.feed(dice(rolls[..fed_first]))
   raffle = open_on_range(edit pool, 1, 10)
   if fed_first < rolls.size {
     expect shortfall(edit pool, raffle, 3) == "3 of 9"
-    pool.feed(Digits.dice(6, rolls[fed_first..]))
+    pool.feed(dice(rolls[fed_first..]))
   }
 
   expect shown(pool.draw_places(raffle, 3)) == winners
@@ -169,7 +159,7 @@ test "the same rolls give other winners with another headroom, or if they're fed
 }
 
 test "the next place wants what its choice would, until no place is left" {
-  var pool = rolled(1)
+  var pool = pool_with(six_rolls(1))
   raffle = open_on_list(edit pool, [4, 0, 1, 6])
   var weights: List<Int> = [4, 0, 1, 6]
   base = each(2, 6, 7)
@@ -186,13 +176,13 @@ test "the next place wants what its choice would, until no place is left" {
 
 // Draws 6 of 49, and runs short twice on the way.
 fn lottery() -> Pool {
-  var pool = rolled(1)
+  var pool = pool_with(six_rolls(1))
   raffle = open_on_range(edit pool, 1, 49)
   expect shortfall(edit pool, raffle, 6) == "19 of 47" and shown(pool.winners(raffle)) == "18, 11"
-  pool.feed(Digits.dice(6, [6, 6, 6]))
+  pool.feed(dice([6, 6, 6]))
   expect shortfall(edit pool, raffle, 6) == "1 of 45"
   expect shown(pool.winners(raffle)) == "18, 11, 45, 20"
-  pool.feed(Digits.dice(6, [2, 5, 3, 1, 4, 6]))
+  pool.feed(dice([2, 5, 3, 1, 4, 6]))
   expect shown(pool.draw_places(raffle, 6)) == "18, 11, 45, 20, 14, 48"
   pool
 }
@@ -240,7 +230,7 @@ test "a replay refuses a place whose raffle wasn't opened, or has none left" {
 }
 
 test "raffles on the same entrants are separate, and carry on after a pasted replay" {
-  var pool = rolled(2)
+  var pool = pool_with(six_rolls(2))
   (first, second) = (open_on_list(edit pool, [5, 3, 2]), open_on_list(edit pool, [5, 3, 2]))
   expect shown(pool.draw_places(first, 1)) == "option 0" and not pool.flip(1, 3)
   expect shown(pool.draw_places(second, 2)) == "option 1, option 0"
@@ -255,7 +245,7 @@ test "raffles on the same entrants are separate, and carry on after a pasted rep
 }
 
 test "a few winners are drawn from a huge range" {
-  var pool = rolled(25)
+  var pool = pool_with(six_rolls(25))
   raffle = pool.open_raffle(Request.of(:range(Integer.from_int(1), Integer.from_int(10).pow(30))))
   expect pool.draw_places(raffle, 3).map(winner => "{winner}") == [
     "351302200542969289549341982870",
@@ -273,7 +263,7 @@ test "a few winners are drawn from a huge range" {
 }
 
 test "weights that are too large for an Int are put in lowest terms too" {
-  var pool = rolled(25), plain = rolled(25)
+  var pool = pool_with(six_rolls(25)), plain = pool_with(six_rolls(25))
   weights: List<Int> = [4, 0, 6, 1, 12]
   scale = Integer.from_int(10).pow(30)
   raffle = pool.open_raffle(Request.of(:choice(weights.map(weight => scale.mul_int(weight)))))
@@ -303,8 +293,7 @@ test "nor in a long session" {
 }
 
 test "the README's raffle has an alternate, and its shuffle has every number" {
-  var pool = Pool.new()
-  pool.feed(Digits.dice(6, [3, 1, 4, 6, 2, 5, 5, 1, 2, 6]))
+  var pool = pool_with(dice([3, 1, 4, 6, 2, 5, 5, 1, 2, 6]))
   prizes = pool.open_raffle(Request.choice([1, 4, 3, 0, 2]))
   expect "{pool.draw_places(prizes, 2)}" == "[option 1, option 2]"
   expect "{pool.draw_places(prizes, 3)[2]}" == "option 4"

@@ -1,12 +1,9 @@
 import big { Integer }
-import draws { BadTranscript, Digits, Headroom, Pool, Request }
-import ./sessions { Step }
-import ./transcript { worked, worked_raffles }
-
-pub fn refusal(text: Str) -> Text {
-  _ = draws.replay(text) catch e { return "{e}" }
-  "accepted"
-}
+import draws { BadTranscript, Headroom, Request }
+import /test/support/shorthands { dice, pool_with, shown }
+import ./support/replaying { refusal }
+import ./support/sessions { Step }
+import ./support/transcripts { worked, worked_raffles }
 
 test "any session replays to the same results" (headroom: Headroom, steps: List<Step>) {
   pool = sessions.after(headroom, steps)
@@ -24,13 +21,12 @@ test "a long session with many rejections replays" {
 
 test "a replayed pool carries on where the first one stopped" {
   var pool = draws.replay(worked)
-  expect pool.results().map(outcome => "{outcome}") == ["16", "option 2", "tails"]
+  expect shown(pool.results()) == "16, option 2, tails"
   expect pool.range(0, 359) == 341
 }
 
 test "a number of more than 5,000 digits replays" {
-  var pool = Pool.new()
-  pool.feed(Digits.dice(6, [4]))
+  var pool = pool_with(dice([4]))
   low = Integer.from_int(-10).pow(5001)
   _ = pool.draw(Request.of(:range(low, low.add_int(5))))
   expect draws.replay(pool.transcript()).results() == [:number(low.add_int(3))]
@@ -42,12 +38,11 @@ test "spacing and line endings may change on the way" {
 }
 
 test "a byte order mark may come before a transcript, but a second copy can't come after" {
-  var pool = Pool.new()
-  pool.feed(Digits.dice(6, [3, 1, 4, 6]))
+  var pool = pool_with(dice([3, 1, 4, 6]))
   _ = pool.range(1, 20)
   text = pool.transcript()
   again = draws.replay("\u{feff}{text}")
-  expect "{again.results()}" == "[8]" and again.transcript() == text
+  expect shown(again.results()) == "8" and again.transcript() == text
   expect refusal(text.repeat(2)) == "line 21: the transcript has already ended"
 }
 
@@ -99,7 +94,7 @@ test "a refusal names the line and what's wrong with it" {
   expect refusal("") == "line 1: the transcript stops before its last line"
 }
 
-fn words_of(text: Str) -> List<Text> {
+fn evenly_spaced_lines(text: Str) -> List<Text> {
   text.lines().filter(line => not line.is_blank()).map(line => line.words().list().join(" "))
 }
 
@@ -120,6 +115,6 @@ test "a damaged transcript is refused, unless it's still true" (changes: List<(u
       continue
     }
 
-    expect words_of(pool.transcript()) == words_of(damaged)
+    expect evenly_spaced_lines(pool.transcript()) == evenly_spaced_lines(damaged)
   }
 }
