@@ -1,4 +1,5 @@
-// Asks for each of many lists a second time, which mustn't keep any more of them.
+// Asks for each of many lists a second time, which mustn't keep any more of them. It measures how
+// much the peak rises, which an earlier peak could hide, so it needs a process of its own.
 
 import draws { Pool, Request }
 import ./support/shorthands { pool_with, six_rolls }

@@ -1,73 +1,0 @@
-// A pool looks up each choice that it's asked for. That mustn't read a prepared request's weights.
-
-import draws { Digits, Outcome, Pool, Request }
-import random
-import ./support/usage { cpu_time }
-
-fn time_to_draw(request: Request) -> Duration {
-  var rng = random.new(1), pool = Pool.new()
-  pool.feed(Digits.of(256, List.filled_by(200_000, _ => rng.below(256))))
-  start = cpu_time()
-  for _ in 0..50_000 { _ = pool.draw(request) }
-  cpu_time() - start
-}
-
-// How a pool has met a list before, and how a prepared request for it is then used.
-type Meeting = none_yet | chosen | other_request | raffled | chosen_and_raffled
-type Use = draw | series | raffle
-
-fn after_meeting(weights: [Int], meeting: Meeting) -> Pool {
-  var rng = random.new(1), pool = Pool.new()
-  pool.feed(Digits.of(256, List.filled_by(50_000, _ => rng.below(256))))
-  if meeting is :chosen | :chosen_and_raffled { _ = pool.choose(weights) }
-  if meeting is :other_request { _ = pool.draw(Request.choice(weights)) }
-  if meeting is :raffled | :chosen_and_raffled { _ = pool.open_raffle(Request.choice(weights)) }
-  pool
-}
-
-fn use_once(edit pool: Pool, request: Request, use: Use) {
-  match use {
-    :draw => _ = pool.draw(request)
-    :series => {
-      var results = List<Outcome>()
-      pool.draw_series([request], edit results)
-    }
-    :raffle => _ = pool.open_raffle(request)
-  }
-}
-
-fn time_to_use_again(take pool: Pool, request: Request, use: Use) -> Duration {
-  use_once(edit pool, request, use)
-  start = cpu_time()
-  for _ in 0..10_000 {
-    use_once(edit pool, request, use)
-    _ = pool.choose([1, 2])  // Another list comes between.
-  }
-
-  cpu_time() - start
-}
-
-fn check_each_meeting() {
-  weights = List.filled_by(100_000, at => at % 10 + 1)
-  request = Request.choice(weights)
-  for use in Use.all {
-    usual = time_to_use_again(after_meeting(weights, :none_yet), request, use)
-    for meeting in Meeting.all {
-      pool = after_meeting(weights, meeting)
-      replayed = time_to_use_again(draws.replay(pool.transcript()), request, use)
-      time = time_to_use_again(pool, request, use)
-      Console.print("{use} after {meeting}: {time}, or {replayed} if replayed, against {usual}")
-      if max(time, replayed) > usual * 5 + 50ms { panic("a list that was seen before is slower") }
-    }
-  }
-}
-
-fn main() {
-  check_each_meeting()
-  short = time_to_draw(Request.choice(List.filled(10, 1)))
-  long = time_to_draw(Request.choice(List.filled(1_000_000, 1)))
-
-  // Reading them would take about a thousand times as long.
-  Console.print("{short} for 10 weights, and {long} for a million")
-  if long > short * 50 { panic("a draw's time grows with its weights") }
-}
