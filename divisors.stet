@@ -1,4 +1,7 @@
 // Division and common divisors, and what the proofs about lowest terms need to know about them.
+//
+// A `proved require` here could break callers' releases, so a function's conditions are in a
+// `claim if`. See "Why the helpers avoid `proved require`" in CONTRIBUTING.md.
 
 import big { Division, Integer }
 

@@ -6,11 +6,6 @@
 
 pub module
 
-// A caller's release proves a `pub` function's `proved require` again, with all that it rests on,
-// so such a function has to be `internal`. That release also can't prove one in code that only a
-// claim reaches. So what `redone` or `odds_of` calls has `claim if` in its place, or a plain
-// `require` if it builds a value that has claims. test/release-each-call.sh and slow/ check both.
-
 part pool_raffles, replay, replay/likeness, replay/reader, proofs/replay
 
 import big { Integer }
@@ -26,7 +21,7 @@ import ./page { Page }
 import ./raffle { Raffle }
 import ./replay/faults
 import ./replay/headings { Action, entry_fits, read_heading, read_headroom }
-import ./request { RecordedRequest, is_possible, position_of }
+import ./request { is_possible, position_of }
 import ./reservoir { Reservoir }
 import ./transcript
 import ./wording

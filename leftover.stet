@@ -1,6 +1,9 @@
 // The uniform value that's carried from each draw into the next, and the two things that happen to
 // it: a digit is mixed in, or it's cut up to decide a draw. Both map values one to one, which is
 // why it stays uniform.
+//
+// A `proved require` here could break callers' releases, so a function's conditions are in a
+// plain `require`. See "Why the helpers avoid `proved require`" in CONTRIBUTING.md.
 
 import big { Division, Integer }
 import ./digits { Digit }

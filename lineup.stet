@@ -3,6 +3,9 @@
 // It's a balanced tree, so finding a winner and taking them out needs only a step for each level.
 // A range is one leaf until its winners split it. A lineup never changes, and the one that follows
 // it shares all but one path, so raffles on the same list can start from the same tree.
+//
+// A `proved require` here could break callers' releases, so a function's conditions are in a
+// `claim if` or a plain `require`. See "Why the helpers avoid `proved require`" in CONTRIBUTING.md.
 
 part proofs/lineup
 
@@ -116,7 +119,7 @@ pub fn Lineup.without(self, position: Integer) -> Frozen<Lineup> {
 
   match @parts {
     :run(length) => {
-      prove if is_left { position.value() < length.value() }  // So the `require` holds.
+      prove if is_left { position.value() < length.value() }  // This meets `run`'s `require`.
       next = position.add_int(1)
       front = run(position, @factor, next)
       if next.compare(@count) == 0 { return front }

@@ -89,6 +89,8 @@ fn lead_after(symbol: Char) -> Lead {
 // A character that should have had a mark is read as a space. If it was white space, the line has
 // the same words as before, so a replay accepts it. If it was any other control character, such as
 // ESC, the words differ, so the replay refuses the line when it writes the note again.
+//
+// It can't be `pub` while it has a `proved require`, as CONTRIBUTING.md explains.
 internal fn Note.read(first: Str, following: [Str]) -> Note {
   proved require has_mark(first, :start)
   claim result.is_read_from([first] + without_blanks(following))

@@ -1,5 +1,8 @@
 // Odds as tickets. There are some equally likely ones, numbered from 0, and each outcome holds a
 // block of consecutive ones. Outcomes are numbered from 0 too.
+//
+// A `proved require` here could break callers' releases, so a function's conditions are in a
+// `claim if` or a plain `require`. See "Why the helpers avoid `proved require`" in CONTRIBUTING.md.
 
 import big { Integer }
 import ./divisors { divide_exactly, gcd_of, gcd_of_is_greatest, greatest_common_divisor }

@@ -70,7 +70,9 @@ pub fn Raffle.odds(self) -> Odds fails BadRaffle {
 
   prove (@left.total.value() > 0) == (@left.weights().count(weight => weight > 0) > 0)
   if @left.total.is_zero() { fail :too_few_entrants }
-  prove @left.total.value() > 0  // So the `require` holds.
+
+  // This meets `Odds.among`'s `require`. CONTRIBUTING.md says why that isn't a `proved require`.
+  prove @left.total.value() > 0
   Odds.among(@left)
 }
 

@@ -112,12 +112,14 @@ fn packed_weights_of(question: Question) -> Frozen<PackedWeights>? {
   if question is :choice(weights) { Frozen.of(PackedWeights.of(weights)) } else { none }
 }
 
+// The `prove` steps show that each `require` in odds.stet is met. Those can't be a
+// `proved require`, which could break callers' releases, as CONTRIBUTING.md explains.
 fn odds_of(question: Question) -> Odds fails BadRequest {
   match question {
     :range(low, high) => {
       if low.compare(high) > 0 { fail :empty_range }
       count = high.sub(low).add_int(1)
-      prove count.value() >= 1  // So the `require` holds.
+      prove count.value() >= 1
       Odds.equal(count)
     }
     :choice(weights) => {
@@ -131,7 +133,7 @@ fn odds_of(question: Question) -> Odds fails BadRequest {
     :flip(heads, out_of) => {
       if out_of.sign() <= 0 or heads.sign() < 0 or heads.compare(out_of) > 0 { fail :not_a_chance }
       tails = out_of.sub(heads)
-      prove tails.value() >= 0 and heads.value() + tails.value() > 0  // So the `require` holds.
+      prove tails.value() >= 0 and heads.value() + tails.value() > 0
       Odds.weighted([heads, tails])
     }
   }

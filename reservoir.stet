@@ -3,6 +3,9 @@
 // Digits wait in line until a draw wants them, which keeps the numbers short enough to check by
 // hand. Every decision here has to go by sizes and bases alone. One that looked at a value would
 // bias the leftover.
+//
+// A `proved require` here could break callers' releases, so a function's conditions are in a
+// `claim if`. See "Why the helpers avoid `proved require`" in CONTRIBUTING.md.
 
 import big { Integer }
 import ./digits { Digit, Digits }

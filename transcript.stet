@@ -12,7 +12,7 @@ import ./note { Note }
 import ./odds { Block }
 import ./page { Page, Sheet, has_put }
 import ./request { Question }
-import ./reservoir { Attempt, Headroom, Reservoir }
+import ./reservoir { Headroom, Reservoir }
 import ./wording { State }
 
 // Follows the pool from one entry to the next. Its methods put each line on a page as it's made,

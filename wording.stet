@@ -12,7 +12,7 @@ import ./lines {
   printable_is_ordinarily_spaced, words_are_safe, words_in,
 }
 import ./note { Lead, Line }
-import ./odds { Block, Odds }
+import ./odds { Block }
 import ./request { Question }
 import ./reservoir { Attempt, Reservoir, winner_of }
 

@@ -16,7 +16,7 @@ fn Reader.peek_headroom(edit self) -> Headroom fails BadTranscript {
 }
 
 // Returns what the next entry says was done, or none if the transcript's last line is next. This
-// never refuses a note. If one has a stray control character, `Note.read` leaves that out, and
+// never refuses a note. If one has a stray control character, `Note.read` makes it a space, and
 // `put` then finds that its line differs.
 fn Reader.peek_action(edit self, limit: Size) -> Action? fails BadTranscript {
   spec given = without_blanks(old @lines)
