@@ -4,7 +4,7 @@
 // transcripts fail.
 
 import big { Integer }
-import ./digits { Digit }
+import ./digits { Digit, Digits }
 import ./divisors { divide }
 import ./history { Draw, Entry }
 import ./leftover { Cut, Leftover }
@@ -67,7 +67,7 @@ pub fn Writer.entry<P: Page>(edit self, entry: Entry, edit page: P) fails P.Fail
   claim if succeeds { @state() == wording.after_entry((old self).state(), entry) }
 
   match entry {
-    :fed(digits) => page.put("feed base {digits.base} digits{listed(digits.values)}")
+    :fed(digits) => page.put(feed_text(digits))
     :drew(draw) => @draw(draw, edit page)
     :opened(number, entrants) => write_raffle(number, entrants.question, edit page)
     :noted(note) => write_note(note, edit page)
@@ -195,6 +195,15 @@ fn write_cut<P: Page>(pool: Leftover, cut: Cut, draw: Draw, edit page: P) fails 
   }
 }
 
+// A `listed` that took Ints too would have to be generic, and would more than double this work.
+fn feed_text(digits: Digits) -> Text {
+  claim result == wording.heading(:fed(digits))
+
+  var text = "feed base {digits.base} digits"
+  for digit in digits.values { text.add(" {digit}") }
+  text
+}
+
 fn question_text(question: Question) -> Text {
   claim result == wording.question_words(question)
 
@@ -238,27 +247,12 @@ fn holder_text(draw: Draw, block: Block) -> Text {
 }
 
 // Puts a space before each number.
-fn listed<Number: Shown + Whole>(numbers: [Number]) -> Text {
-  claim result == wording.spaced(numbers.map(number => number.exact()))
+fn listed(numbers: [Integer]) -> Text {
+  claim result == wording.spaced(numbers.map(number => number.value()))
 
   var text = ""
   for number in numbers { text.add(" {number}") }
   text
-}
-
-// The claims are written in terms of these definitions.
-
-// Lets one claim cover both Ints and Integers.
-trait Whole {
-  spec exact(self) -> Int
-}
-
-Int is Whole {
-  spec fn exact(self) -> Int { self }
-}
-
-Integer is Whole {
-  spec fn exact(self) -> Int { @value() }
 }
 
 pub spec fn Writer.state(self) -> State {
