@@ -43,30 +43,35 @@ pub fn replay(text: Str, max_number_length: Size = system.default_decode_limit) 
   loop {
     invariant reader.written() == wording.lines_so_far(pool.history, headroom)
     invariant writer.state() == wording.state_after(pool.history)
-    invariant pool.is_in_step(given, max_number_length)
+    invariant every original: Pool {
+      if original.is_source_of(given, max_number_length) { pool.is_in_step_with(original, given) }
+    }
 
-    proof pool.can_stay_in_step(given, max_number_length)
+    proof pool.can_stay_in_step(given)
     action = reader.peek_action(max_number_length) else break
     pool.repeat(action) catch fault { fail reader.error(fault) }
     writer.entry(pool.history[pool.history.size - 1], edit reader)
   }
 
-  reader.put(writer.closing(pool.reservoir))
-  reader.finish()
+  reader.end_with(writer.closing(pool.reservoir))
   pool
 }
 
 // Does what the user did, which adds one entry to the history.
 fn Pool.repeat(edit self, take action: Action) fails Fault {
+  claim @reservoir.headroom == old @reservoir.headroom
   claim if succeeds {
-    @history.last() is some(added) and @history == old @history + [added]
+    @history.last() is some(added)
+      and @history == old @history + [added]
+      and (old action).is_cause_of(added)
   }
 
-  claim @reservoir.headroom == old @reservoir.headroom
   claim every entry: Entry {
     if (old action).is_cause_of(entry) and (entry is :noted(_) or (old self).could_make(entry)) {
       succeeds and @history == old @history + [entry]
     }
+  } by {
+    (old self).makes_one_entry(old action, entry)
   }
 
   match take action {

@@ -2,21 +2,17 @@
 
 part of draws
 
-// If the lines are some pool's transcript, this replay has so far followed that pool.
-spec fn Pool.is_in_step(self, given: [List<u8>], limit: Int) -> Bool {
-  every original: Pool {
-    if original.is_source_of(given, limit) {
-      @is_on_the_way_to(original)
-        and if given == original.lines() { @history.is_prefix_of(original.history) }
-    }
-  }
-}
-
 // Whether a replay has so far done just what the original pool did, apart from its notes' spaces.
 spec fn Pool.is_on_the_way_to(self, original: Pool) -> Bool {
   @reservoir.headroom == original.reservoir.headroom
     and @history.size <= original.history.size
     and are_alike(@history, original.history[..@history.size])
+}
+
+// If the lines are just as the original wrote them, even the notes' spaces are the same.
+spec fn Pool.is_in_step_with(self, original: Pool, given: [List<u8>]) -> Bool {
+  @is_on_the_way_to(original)
+    and if given == original.lines() { @history.is_prefix_of(original.history) }
 }
 
 spec fn Pool.has_opening(self) -> Bool {
@@ -32,19 +28,18 @@ proof fn opening_comes_first() {
 }
 
 // Whichever pool wrote these lines, a replay that has kept in step with it can take the next step.
-proof fn Pool.can_stay_in_step(self, given: [List<u8>], limit: Int) {
+proof fn Pool.can_stay_in_step(self, given: [List<u8>]) {
   spec start = wording.lines_so_far(@history, @reservoir.headroom).size
 
-  require @is_in_step(given, limit)
-
   claim every original: Pool {
-    if original.is_source_of(given, limit) { @has_next_lines_of(original) }
+    if @is_on_the_way_to(original) { @has_next_lines_of(original) }
   } by {
     @next_lines_follow(original)
   }
 
   claim every original: Pool, added: Note {
-    if original.is_source_of(given, limit)
+    if @is_on_the_way_to(original)
+        and words_by_line(given) == original.words()
         and original.history.get(@history.size) is some(:noted(_))
         and start <= given.size
         and added.is_read_from(given[start..]) {
@@ -192,6 +187,18 @@ proof fn alike_histories_agree(a: [Entry], b: [Entry], headroom: Headroom) {
     prove is_alike(a[last], b[last])
     alike_histories_agree(a[..last], b[..last], headroom)
     prove a == a[..last] + [a[last]] and b == b[..last] + [b[last]]
+  }
+}
+
+// An action can only go one way.
+proof fn Pool.makes_one_entry(self, action: Action, entry: Entry) {
+  claim every other: Entry {
+    if action.is_cause_of(entry)
+        and action.is_cause_of(other)
+        and @could_make(entry)
+        and @could_make(other) {
+      other == entry
+    }
   }
 }
 

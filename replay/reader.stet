@@ -45,11 +45,11 @@ fn Reader.peek_action(edit self, limit: Size) -> Action? fails BadTranscript {
   }
 }
 
-// Fails unless every line has been matched.
-fn Reader.finish(edit self) fails BadTranscript {
-  claim @lines == old @lines and @matched == old @matched
-  claim succeeds == (@expected() == words_by_line(@matched))
+// Fails unless this line is all that's left.
+fn Reader.end_with(edit self, line: Str) fails BadTranscript {
+  claim succeeds == ((old self).expected() == words_by_line((old self).written() + [line]))
 
+  @put(line)
   if @skip_blank_lines() { fail @error(:text_after_end) }
   prove @lines[..@at] == @lines
 }
