@@ -276,6 +276,7 @@ fn Pool.digits_wanted_at(self, odds: Odds, base: Base) -> Int {
       size.value() == @reservoir.whole_size() * big.power(base, count)
     }
 
+    // No smaller count would have been enough.
     invariant every fewer in 0..count { @is_short_with(fewer, base, odds) }
 
     size = size.mul_int(base)

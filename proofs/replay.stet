@@ -133,6 +133,8 @@ proof fn Pool.note_is_next(self, added: Note, original: Pool, given: [List<u8>])
 
   :noted(next) = original.history[@history.size] else return
   alike_histories_agree(@history, original.history[..@history.size], @reservoir.headroom)
+
+  // Both transcripts have the same number of lines so far, so the note begins at `start` in each.
   prove start == original.lines_before(@history.size).size
   original.entry_is_written(@history.size)
   original.no_entry_continues(@history.size + 1)

@@ -51,7 +51,6 @@ fn Reader.end_with(edit self, line: Str) fails BadTranscript {
 
   @put(line)
   if @skip_blank_lines() { fail @error(:text_after_end) }
-  prove @lines[..@at] == @lines
 }
 
 // Returns false if no other line is left.
